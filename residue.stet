@@ -1,0 +1,54 @@
+// Arithmetic modulo the prime 2^61 - 1, in which cells keep their totals.
+//
+// A total can't overflow, however many entries go into it. Unlike XOR or a sum that wraps at 2^64,
+// it can also be divided by any count, which recovers an entry that was added several times.
+
+pub const modulus = (1 << 61) - 1
+
+pub type Residue = Int where 0 <= it < modulus
+
+pub fn add(a: Residue, b: Residue) -> Residue {
+  claim result == (a + b) % modulus
+
+  sum = a + b
+  if sum >= modulus { sum - modulus } else { sum }
+}
+
+pub fn negate(a: Residue) -> Residue {
+  claim (a + result) % modulus == 0
+
+  if a == 0 { 0 } else { modulus - a }
+}
+
+pub fn multiply(a: Residue, b: Residue) -> Residue {
+  claim result == a * b % modulus
+
+  // 2^61 leaves a remainder of 1, so the product's high bits are just added to its low ones.
+  product = i128(a) * i128(b)
+  add(Int(product >> 61), Int(product % (1 << 61)) % modulus)
+}
+
+// Returns the residue that gives 1 when it's multiplied by `a`. This is Euclid's algorithm, which
+// takes only a few steps for the small counts that cells usually have.
+pub fn invert(a: Residue) -> Residue {
+  require a != 0
+  tested claim multiply(a, result) == 1
+
+  var high = modulus, low: Residue = a, high_factor: Residue = 0, low_factor: Residue = 1
+  while low > 1 {
+    decreases low
+
+    next_factor = add(high_factor, negate(multiply(high / low, low_factor)))
+    (high, low) = (low, high % low)
+    (high_factor, low_factor) = (low_factor, next_factor)
+  }
+
+  low_factor
+}
+
+// Reads the upper half of the residues as negative numbers.
+pub fn signed(a: Residue) -> Int {
+  claim result.floor_mod(modulus) == a and result.abs() <= modulus / 2
+
+  if a > modulus / 2 { a - modulus } else { a }
+}
