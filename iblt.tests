@@ -1,0 +1,75 @@
+import random
+
+const small = Format { max_key_size: 8, value_size: 1, seed: 1 }
+
+// There are only a few keys and values, so that steps often name the same entry.
+type Step { is_removal: Bool, key: Int where 0 <= it < 6, value: u8 where it < 2 }
+
+fn Table.apply(edit self, step: Step) {
+  key = "k".repeat(step.key)
+  if step.is_removal { @remove(key, [step.value]) } else { @add(key, [step.value]) }
+}
+
+fn after(steps: [Step]) -> Table {
+  var table = Table.new(small, 13)
+  for step in steps { table.apply(step) }
+  table
+}
+
+test "an entry is counted in four cells" {
+  var table = Table.new(small, 13)
+  expect table.is_empty()
+  table.add("key", "v")
+  counts = table.words.chunks(small.words_per_cell()).map(cell => cell[0])
+  expect counts.count(count => count == 1) == 4 and counts.sum() == 4
+  expect not table.is_empty()
+}
+
+test "adding and removing an entry, in either order, restores every cell" (
+  steps: List<Step>,
+  step: Step,
+) {
+  undo = Step { ..step, is_removal: not step.is_removal }
+  expect after(steps + [step]) != after(steps)
+  expect after(steps + [step, undo]) == after(steps)
+}
+
+test "order doesn't matter" (steps: List<Step>, seed: u8) {
+  var shuffled = copy steps, rng = random.new(seed)
+  rng.shuffle(edit shuffled)
+  expect after(shuffled) == after(steps)
+}
+
+test "subtracting is the same as removing, so what's shared cancels" (
+  common: List<Step>,
+  ours: List<Step>,
+  theirs: List<Step>,
+) {
+  undone = theirs.map(step => Step { ..step, is_removal: not step.is_removal })
+  expect after(common + ours).minus(after(theirs + common)) == after(ours + undone)
+}
+
+test "an entry of the wrong size is refused, and changes nothing" {
+  var table = Table.new(small, 13)
+  (key, value) = each(("123456789", "v"), ("key", ""), ("key", "vv"))
+  expect table.add(key, value) fails BadEntry { .. }
+  expect table.remove(key, value) fails BadEntry { .. }
+  expect table.is_empty()
+}
+
+test "a refusal says which size is wrong" {
+  (key, value, message) = each(
+    ("123456789", "v", "the key has 9 bytes, and the format's max_key_size is 8"),
+    ("12345678", "vv", "the value has 2 bytes, and the format's value_size is 1"),
+  )
+
+  expect small.check(key, value) fails e and "{e}" == message
+}
+
+test "tables that weren't set up alike can't be subtracted" {
+  ours = Table.new(small, 13)
+  expect ours.minus(Table.new(Format { ..small, seed: 2 }, 13)) fails :seed
+  expect ours.minus(Table.new(Format { ..small, max_key_size: 9 }, 13)) fails :entry_size
+  expect ours.minus(Table.new(Format { ..small, value_size: 2 }, 13)) fails :entry_size
+  expect ours.minus(Table.new(small, 14)) fails :cell_count
+}
