@@ -3,6 +3,8 @@
 
 pub module
 
+part listing
+
 import ./hashing
 import ./packing
 import ./residue { Residue }

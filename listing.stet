@@ -1,0 +1,65 @@
+// Lists a table by peeling it. A cell that holds a single entry gives that entry away, and taking
+// it out of its other cells may leave more such cells.
+
+part of iblt
+
+// `copies` is how many more of the entry its side has than the other side. That's 1 unless the same
+// key and value were added more than once.
+pub data Entry { key: List<u8>, value: List<u8>, copies: Int = 1 }
+
+// The entries that only one side has, in no particular order. Ours were added, and theirs were
+// removed or subtracted. A key whose value differs is in both lists, with each side's value.
+pub data Difference { ours: List<Entry> = [], theirs: List<Entry> = [] }
+
+// An incomplete listing has the entries that could be recovered, but others are missing. A key
+// that's on one side of it may also be on the other, among those that are missing.
+pub type Listing = complete(Difference) | incomplete(Difference)
+
+// Lists the table's entries, and leaves it as it is. If that's incomplete, there are too many of
+// them for its cells, so remove some or start again with a larger table.
+pub fn Table.list(self) -> Listing {
+  var rest = self, found = Difference {}
+  var is_peeled = List.filled(@cell_count, false)
+  var pending = List.filled_by(@cell_count, cell => cell)
+  while pending.pop() is some(cell) {
+    entry = rest.sole_entry(cell) else continue
+    cells = hashing.cells_of(hashing.hash_entry(@format.seed, entry.key, entry.value), @cell_count)
+
+    // A peeled cell has no entries left, so only a damaged or forged table has one that belongs
+    // there. Such an entry could be passed back and forth between its cells forever.
+    if not cells.has(cell) or cells.any(other => is_peeled[other]) { continue }
+
+    is_peeled[cell] = true
+    rest.add_copies(entry.key, entry.value, (-entry.copies).floor_mod(residue.modulus))
+    pending.extend(cells)
+    if entry.copies > 0 {
+      found.ours.push(entry)
+    } else {
+      found.theirs.push(Entry { ..entry, copies: -entry.copies })
+    }
+  }
+
+  if rest.is_empty() { :complete(found) } else { :incomplete(found) }
+}
+
+// Returns the entry in a cell that holds nothing but copies of one entry. Their number is negative
+// if the entry is theirs.
+fn Table.sole_entry(self, cell: Size) -> Entry? {
+  width = @format.words_per_cell()
+  totals = @words[cell * width..(cell + 1) * width]
+  count = totals[packing.count_word]
+  if count == 0 { return none }
+
+  inverse = residue.invert(count)
+  words = totals.map(total => residue.multiply(total, inverse))
+  (key, value) = try packing.unpack(words, @format.value_size)
+  if not @format.fits(key, value) { return none }
+
+  // A mixture of entries can look like one, but its checksum won't match.
+  hash = hashing.hash_entry(@format.seed, key, value)
+  for at, word in words {
+    if word != packing.word_at(at, key, value, hash) { return none }
+  }
+
+  Entry { key, value, copies: residue.signed(count) }
+}

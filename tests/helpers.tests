@@ -1,0 +1,27 @@
+import iblt { Difference, Entry, Format, Table }
+
+pub fn numbered_format(seed: Int) -> Format {
+  Format { max_key_size: 8, value_size: 4, seed: u64(seed) }
+}
+
+// Returns a different entry for each number.
+pub fn numbered(number: Int) -> Entry {
+  Entry { key: copy u64(number).be_bytes(), value: copy u32.wrap(number * 7).be_bytes() }
+}
+
+pub fn numbered_range(from: Int, to: Int) -> List<Entry> {
+  List.filled_by(to - from, at => numbered(from + at))
+}
+
+pub fn table_of(format: Format, cell_count: Int, entries: [Entry]) -> Table {
+  var table = Table.new(format, cell_count)
+  for entry in entries { table.add(entry.key, entry.value) }
+  table
+}
+
+pub fn in_order(difference: Difference) -> Difference {
+  Difference {
+    ours: difference.ours.sorted_by(entry => (entry.key, entry.value)),
+    theirs: difference.theirs.sorted_by(entry => (entry.key, entry.value)),
+  }
+}
