@@ -5,6 +5,7 @@ pub module
 
 part listing
 
+import bytes { Bytes }
 import ./hashing
 import ./packing
 import ./residue { Residue }
@@ -26,7 +27,7 @@ pub type Table {
   words: List<Residue>,
 } where words.size == cell_count * format.words_per_cell()
 
-pub Table is Equal
+pub Table is Equal, Bytes
 
 // An entry that doesn't fit the table's format.
 pub data BadEntry {
@@ -57,6 +58,13 @@ Mismatch is Shown {
       :cell_count => "the two sides have different numbers of cells"
     }
   }
+}
+
+// Bytes that aren't what `to_bytes` writes.
+pub data Malformed {}
+
+Malformed is Shown {
+  fn text(self) -> Text { "the bytes are cut short, damaged or of another kind" }
 }
 
 // Whether a table of this format can hold this entry.
@@ -98,6 +106,16 @@ pub fn Table.minus(self, theirs: Table) -> Table fails Mismatch {
   words =
     List.filled_by(@words.size, at => residue.add(@words[at], residue.negate(theirs.words[at])))
   Table { format: @format, cell_count: @cell_count, words }
+}
+
+// Writes the table with its format, to send or to save. A cell takes 16 bytes, and 8 more for every
+// 7 bytes of key and value.
+pub fn Table.to_bytes(self) -> List<u8> { bytes.encode(self) }
+
+// Reads what `to_bytes` wrote. This doesn't notice damage inside a cell, but `list` then can't
+// empty that cell, and reports an incomplete listing.
+pub fn Table.from_bytes(encoded: [u8]) -> Table fails Malformed {
+  bytes.try_decode<Table>(encoded) else fail Malformed {}
 }
 
 fn Format.check(self, key: [u8], value: [u8]) fails BadEntry {

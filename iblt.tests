@@ -93,3 +93,20 @@ test "an entry that's in a cell where it doesn't belong isn't listed" {
     List.filled_by(8 * width, at => table.words[((at / width) ^ 1) * width + at % width])
   expect table.list() == :incomplete(Difference {})
 }
+
+// The fields of a Table, without its limits.
+data Forgery is Bytes { format: Format, cell_count: Int, words: List<Int> }
+
+test "a forged table is refused if its cells are too few, missing or out of range" {
+  honest = Forgery { format: small, cell_count: 4, words: List.filled(16, 0) }
+  expect Table.from_bytes(bytes.encode(honest)) == Table.new(small, 4)
+  forgery = each(
+    Forgery { ..honest, cell_count: 0, words: [] },
+    Forgery { ..honest, cell_count: (1 << 32) - 1 },
+    Forgery { ..honest, format: Format { ..small, value_size: 1 << 24 } },
+    Forgery { ..honest, words: List.filled(16, -1) },
+    Forgery { ..honest, words: List.filled(16, residue.modulus) },
+  )
+
+  expect Table.from_bytes(bytes.encode(forgery)) fails Malformed {}
+}

@@ -1,0 +1,56 @@
+import codec
+import iblt { Difference, Entry, Format, Malformed, Table }
+import ./helpers { in_order, numbered_format, numbered_range, table_of }
+
+test "a table reads back as it was written" (entry_count: u8, seed: u8) {
+  table = table_of(numbered_format(seed), 9, numbered_range(0, entry_count))
+  expect Table.from_bytes(table.to_bytes()) == table
+}
+
+test "a table's size doesn't grow with its entries" {
+  size = table_of(numbered_format(1), 100, numbered_range(0, each(10, 10_000))).to_bytes().size
+  expect 3200 < size < 3240
+}
+
+// If this fails, devices with different versions of the package no longer understand each other.
+test "the bytes of a table stay the same from one version to the next" {
+  var table = Table.new(Format { max_key_size: 3, value_size: 1, seed: 7 }, 6)
+  table.add("ash", "1")
+  table.remove("elm", "2")
+  expect codec.hex(table.to_bytes())
+    == [
+      "83cf3c1c9c3df683c8256289e9ec01030706eb12",
+      "0000000000000000c3ade0d7455da208fefb06fbffffff1f",
+      "feffffffffffff1fe6ba4d337247470ccd9a9392feffff1f",
+      "0100000000000000dcf292a4d3155b1c3161736801000000",
+      "0000000000000000c3ade0d7455da208fefb06fbffffff1f",
+      "0000000000000000c3ade0d7455da208fefb06fbffffff1f",
+      "000000000000000000000000000000000000000000000000",
+    ].join("")
+}
+
+test "bytes that are cut short or run on are refused" {
+  sent = table_of(numbered_format(1), 4, numbered_range(0, 2)).to_bytes()
+  for size in 0..sent.size { expect Table.from_bytes(sent[..size]) fails Malformed {} }
+  expect Table.from_bytes(sent + [0]) fails Malformed {}
+}
+
+test "a flipped bit is refused, or gives an incomplete listing of true entries" {
+  entries = numbered_range(0, 3)
+  ours = Table.new(numbered_format(1), 12)
+  theirs = table_of(ours.format, 12, entries)
+  sent = theirs.to_bytes()
+  expect ours.minus(Table.from_bytes(sent)).list() is :complete(_)
+  for bit in 0..sent.size * 8 {
+    var damaged = copy sent
+    damaged[bit / 8] ^= 1 << (bit % 8)
+    received = Table.from_bytes(damaged) catch _ { continue }
+
+    // One bit only says whether the words are signed, and the table is the same either way.
+    if received == theirs { continue }
+    difference = ours.minus(received) catch _ { continue }
+    expect difference.list() is :incomplete(found)
+      and found.ours.is_empty()
+      and found.theirs.all(listed => entries.has(listed))
+  }
+}
