@@ -3,7 +3,7 @@
 
 pub module
 
-part listing
+part listing, sizing
 
 import bytes { Bytes }
 import ./hashing
