@@ -3,7 +3,7 @@
 
 pub module
 
-part listing, sizing
+part estimator, listing, sizing
 
 import bytes { Bytes }
 import ./hashing

@@ -110,3 +110,18 @@ test "a forged table is refused if its cells are too few, missing or out of rang
 
   expect Table.from_bytes(bytes.encode(forgery)) fails Malformed {}
 }
+
+test "counters that wrap give the same estimate" {
+  var ours = Estimator { seed: 1, counters: [each(u16(0), 0x7fff, 0x8000, 0xffff); counter_count] }
+  theirs = copy ours
+  for key in ["a", "b", "c", "d", "e", "f"] { ours.add(key, "") }
+  expect ours.estimate(theirs) == 6
+}
+
+test "the most distant estimator that can be forged is too different for any table" {
+  forged = Estimator { seed: 1, counters: [0x8000; counter_count] }
+  expect Estimator.new(1).suggest_cells(forged, (1 << 32) - 1) fails TooDifferent {
+    estimate: 0x100_0000_0000,
+    ..,
+  }
+}

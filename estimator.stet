@@ -1,0 +1,87 @@
+// Estimates how many entries differ between two devices, before either has made a table.
+//
+// This is a tug-of-war sketch. Each entry pulls one counter up or down, as its hash decides. When
+// two devices' counters are subtracted, shared entries cancel, and the others leave a random walk
+// in each counter. On average, the square of a walk's distance is its number of steps.
+
+part of iblt
+
+// The estimate's standard deviation is the root of 2 / 1,024 of the truth, which is 4.4%.
+const counter_count = 1024
+
+// The counters wrap. Only their differences are read, and those stay inside 16 bits until far more
+// entries differ than the largest table could list.
+pub type Estimator { pub readonly seed: u64, counters: [u16; counter_count] }
+
+pub Estimator is Equal, Bytes
+
+// The difference needs more cells than the caller allowed.
+pub data TooDifferent { estimate: Size, max_cells: CellCount }
+
+TooDifferent is Shown {
+  fn text(self) -> Text {
+    "about {@estimate} entries differ, which is too many for a max_cells of {@max_cells}"
+  }
+}
+
+// Returns an empty estimator. Both devices have to use the same seed, which can be their tables'
+// too.
+pub fn Estimator.new(seed: u64) -> Estimator { Estimator { seed, counters: [0; counter_count] } }
+
+// Adds an entry, with the key and value that the table will be given.
+pub fn Estimator.add(edit self, key: [u8], value: [u8]) {
+  (counter, pull) = pull_of(@seed, key, value)
+  @counters[counter] = @counters[counter] +% pull
+}
+
+// Takes out an entry, which needs the value that it was added with.
+pub fn Estimator.remove(edit self, key: [u8], value: [u8]) {
+  (counter, pull) = pull_of(@seed, key, value)
+  @counters[counter] = @counters[counter] -% pull
+}
+
+// Returns about how many entries only one side has. Even 0 is only an estimate, so it takes a table
+// to show that the sides agree. An entry that one side has n more copies of counts as n * n.
+pub fn Estimator.estimate(self, theirs: Estimator) -> Size fails Mismatch {
+  if @seed != theirs.seed { fail :seed }
+
+  var total = 0
+  for at, counter in @counters {
+    distance = Int(i16.wrap(counter -% theirs.counters[at]))
+    total += distance * distance
+  }
+
+  total
+}
+
+// Returns a number of cells that will list the difference about 999 times in 1,000, or more often.
+//
+// The other device decides the estimate, so `max_cells` says how large a table you're willing to
+// make. At about one cell for each of your records, it's cheaper to send the records themselves.
+pub fn Estimator.suggest_cells(self, theirs: Estimator, max_cells: CellCount) -> CellCount
+    fails Mismatch | TooDifferent {
+  estimate = @estimate(theirs)
+
+  // The estimate may be low. A fifth is nearly four standard deviations, and the 4 is for a small
+  // difference, in which two pulls that cancel are a large share.
+  if DifferenceSize.of(estimate + estimate / 5 + 4) is some(size) and cells_for(size) <= max_cells {
+    return cells_for(size)
+  }
+
+  fail TooDifferent { estimate, max_cells }
+}
+
+// Writes the estimator, to send or to save. That takes about 2 KB at most.
+pub fn Estimator.to_bytes(self) -> List<u8> { bytes.encode(self) }
+
+// Reads what `to_bytes` wrote.
+pub fn Estimator.from_bytes(encoded: [u8]) -> Estimator fails Malformed {
+  bytes.try_decode<Estimator>(encoded) else fail Malformed {}
+}
+
+// Returns the counter that an entry pulls, and 1 or the 16-bit form of -1.
+fn pull_of(seed: u64, key: [u8], value: [u8]) -> (Size, u16) {
+  // The earlier draws choose the entry's cells in a table.
+  bits = hashing.draw(hashing.hash_entry(seed, key, value), hashing.cells_per_entry)
+  (Int(bits % counter_count), if bits >> 63 == 0 { 1 } else { 0xffff })
+}

@@ -1,0 +1,76 @@
+import codec
+import iblt { Entry, Estimator, Malformed, Table, TooDifferent }
+import sha256
+import ./helpers { numbered_format, numbered_range, table_of }
+
+fn estimator_of(seed: Int, entries: [Entry]) -> Estimator {
+  var estimator = Estimator.new(u64(seed))
+  for entry in entries { estimator.add(entry.key, entry.value) }
+  estimator
+}
+
+test "shared entries count for nothing, and a changed value counts twice" {
+  var ours = estimator_of(1, numbered_range(0, 3000))
+  var theirs = estimator_of(1, numbered_range(0, 3000).reversed())
+  expect ours == theirs and ours.estimate(theirs) == 0
+  ours.add("ash", "v1")
+  expect ours.estimate(theirs) == 1
+  theirs.add("ash", "v2")
+  expect ours.estimate(theirs) == 2 and theirs.estimate(ours) == 2
+}
+
+test "removing an entry undoes adding it" (key: List<u8>, value: List<u8>, entry_count: u8) {
+  before = estimator_of(1, numbered_range(0, entry_count))
+  var estimator = copy before
+  estimator.add(key, value)
+  expect estimator != before
+  estimator.remove(key, value)
+  expect estimator == before
+}
+
+test "copies of an entry count as the square of their number" {
+  var ours = Estimator.new(1)
+  for _ in 0..5 { ours.add("ash", "v1") }
+  expect ours.estimate(Estimator.new(1)) == 25
+}
+
+test "the estimate is within 15%, and the suggested table lists the difference" {
+  (size, seed) = (each(20, 300, 4000), each(0..4))
+  (ours, theirs) = (numbered_range(0, size), numbered_range(size / 2, size * 3 / 2))
+  (our_estimator, their_estimator) = (estimator_of(seed, ours), estimator_of(seed, theirs))
+  expect (our_estimator.estimate(their_estimator) - size).abs() <= size * 15 / 100
+
+  cells = our_estimator.suggest_cells(their_estimator, 10_000)
+  format = numbered_format(seed)
+  expect table_of(format, cells, ours).minus(table_of(format, cells, theirs)).list()
+      is :complete(found)
+    and found.ours.size == size / 2
+    and found.theirs.size == size / 2
+}
+
+test "a suggestion may reach the caller's limit, but not pass it" {
+  (ours, theirs) = (estimator_of(1, numbered_range(0, 10)), Estimator.new(1))
+  cells = ours.suggest_cells(theirs, 1000)
+  expect ours.suggest_cells(theirs, cells) == cells
+  expect ours.suggest_cells(theirs, cells - 1) fails TooDifferent { estimate: 10, .. }
+}
+
+test "estimators with different seeds can't be compared" {
+  expect Estimator.new(1).estimate(Estimator.new(2)) fails :seed
+  expect Estimator.new(1).suggest_cells(Estimator.new(2), 1000) fails iblt.Mismatch.seed
+}
+
+test "an estimator reads back as it was written, and not as a table" {
+  estimator = estimator_of(1, numbered_range(0, each(0, 500)))
+  sent = estimator.to_bytes()
+  expect Estimator.from_bytes(sent) == estimator and sent.size < 2100
+  expect Estimator.from_bytes(sent[..sent.size - 1]) fails Malformed {}
+  expect Table.from_bytes(sent) fails Malformed {}
+  expect Estimator.from_bytes(Table.new(numbered_format(1), 4).to_bytes()) fails Malformed {}
+}
+
+// If this fails, devices with different versions of the package no longer understand each other.
+test "the bytes of an estimator stay the same from one version to the next" {
+  expect codec.hex(sha256.sha256(estimator_of(7, numbered_range(0, 100)).to_bytes())[..8])
+    == "bbf7e77823355a6d"
+}
