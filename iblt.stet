@@ -3,6 +3,9 @@
 
 pub module
 
+// Tables and estimators come from another device, which may be faulty or hostile.
+must not panic
+
 part estimator, listing, sizing
 
 import bytes { Bytes }

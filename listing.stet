@@ -18,10 +18,15 @@ pub type Listing = complete(Difference) | incomplete(Difference)
 // Lists the table's entries, and leaves it as it is. If that's incomplete, there are too many of
 // them for its cells, so remove some or start again with a larger table.
 pub fn Table.list(self) -> Listing {
+  claim terminates
+
   var rest = self, found = Difference {}
   var is_peeled = List.filled(@cell_count, false)
   var pending = List.filled_by(@cell_count, cell => cell)
   while pending.pop() is some(cell) {
+    invariant pending.all(other => 0 <= other < @cell_count)
+    decreases (is_peeled.count(peeled => not peeled), pending.size)
+
     entry = rest.sole_entry(cell) else continue
     cells = hashing.cells_of(hashing.hash_entry(@format.seed, entry.key, entry.value), @cell_count)
 
@@ -45,6 +50,8 @@ pub fn Table.list(self) -> Listing {
 // Returns the entry in a cell that holds nothing but copies of one entry. Their number is negative
 // if the entry is theirs.
 fn Table.sole_entry(self, cell: Size) -> Entry? {
+  require cell < @cell_count
+
   width = @format.words_per_cell()
   totals = @words[cell * width..(cell + 1) * width]
   count = totals[packing.count_word]

@@ -37,6 +37,8 @@ pub fn word_at(at: WordIndex, key: [u8], value: [u8], hash: u64) -> Residue {
 
 // Returns the part of `bytes` that's in the word that begins at `start`, which may be outside them.
 fn window(bytes: [u8], start: Int) -> [u8] {
+  require start < 1 << 32
+
   bytes[start.clamp(0, bytes.size)..(start + bytes_per_word).clamp(0, bytes.size)]
 }
 
