@@ -81,6 +81,8 @@ fn Format.words_per_cell(self) -> packing.WordIndex {
 
 // Returns an empty table. Its size never changes.
 pub fn Table.new(format: Format, cell_count: CellCount) -> Table {
+  claim result.format == format and result.cell_count == cell_count and result.is_empty()
+
   Table { format, cell_count, words: List.filled(cell_count * format.words_per_cell(), 0) }
 }
 
@@ -89,6 +91,9 @@ pub fn Table.is_empty(self) -> Bool { @words.all(word => word == 0) }
 
 // Adds an entry. A table can't tell what it already holds, so adding one again makes two copies.
 pub fn Table.add(edit self, key: [u8], value: [u8]) fails BadEntry {
+  claim succeeds == (key.size <= @format.max_key_size and value.size == @format.value_size)
+  claim if succeeds { @has_gained(old self, key, value, 1) } else { self == old self }
+
   @format.check(key, value)
   @add_copies(key, value, 1)
 }
@@ -96,12 +101,22 @@ pub fn Table.add(edit self, key: [u8], value: [u8]) fails BadEntry {
 // Takes out one copy of an entry, which needs the value that it was added with. If the table has no
 // such entry, it's listed as theirs from then on, until it's added.
 pub fn Table.remove(edit self, key: [u8], value: [u8]) fails BadEntry {
+  claim succeeds == (key.size <= @format.max_key_size and value.size == @format.value_size)
+  claim if succeeds { @has_gained(old self, key, value, -1) } else { self == old self }
+
   @format.check(key, value)
-  @add_copies(key, value, residue.negate(1))
+  @add_copies(key, value, -1)
 }
 
 // Returns a table of what differs. The entries that both tables hold cancel each other.
 pub fn Table.minus(self, theirs: Table) -> Table fails Mismatch {
+  claim succeeds == @is_like(theirs)
+  claim if succeeds {
+    result.is_like(self) and every at, word in result.words {
+      word == (@words[at] - theirs.words[at]).floor_mod(residue.modulus)
+    }
+  }
+
   if @format.seed != theirs.format.seed { fail :seed }
   if @format != theirs.format { fail :entry_size }
   if @cell_count != theirs.cell_count { fail :cell_count }
@@ -133,15 +148,69 @@ fn Format.check(self, key: [u8], value: [u8]) fails BadEntry {
 }
 
 // This is inlined so that the multiplication folds away when there's one copy.
-inline fn Table.add_copies(edit self, key: [u8], value: [u8], copies: Residue) {
+inline fn Table.add_copies(edit self, key: [u8], value: [u8], copies: Int) {
+  claim @has_gained(old self, key, value, copies)
+
   hash = hashing.hash_entry(@format.seed, key, value)
   cells = hashing.cells_of(hash, @cell_count)
   width = @format.words_per_cell()
-  for at in 0..width {
-    amount = residue.multiply(copies, packing.word_at(at, key, value, hash))
-    for cell in cells {
-      edit word = @words[cell * width + at]
+  for column in 0..width {
+    invariant @is_like(old self)
+    invariant every at, word in @words {
+      word
+        == if at % width < column and cells.has(at / width) {
+          (old @words[at] + copies * packing.word_at(at % width, key, value, hash)).floor_mod(
+            residue.modulus
+          )
+        } else {
+          old @words[at]
+        }
+    }
+
+    amount = residue.scale(packing.word_at(column, key, value, hash), copies)
+    spec before = @words
+    for done, cell in cells {
+      invariant @is_like(old self)
+      invariant every at, word in @words {
+        word
+          == if at % width == column and cells[..done].has(at / width) {
+            (before[at] + amount) % residue.modulus
+          } else {
+            before[at]
+          }
+      }
+
+      proof index_splits(cell, column, width)
+      edit word = @words[cell * width + column]
       word = residue.add(word, amount)
     }
+  }
+}
+
+// The claims are written in terms of these definitions, which are never compiled.
+
+internal spec fn Table.all_words(self) -> [Residue] { @words }
+
+pub spec fn Table.is_like(self, other: Table) -> Bool {
+  @format == other.format and @cell_count == other.cell_count
+}
+
+// Whether this table is `before` with so many more copies of an entry, and no other change.
+pub spec fn Table.has_gained(self, before: Table, key: [u8], value: [u8], copies: Int) -> Bool {
+  @is_like(before) and every at, word in @words {
+    word == (before.words[at] + copies * share(@format, @cell_count, key, value, at)).floor_mod(
+      residue.modulus
+    )
+  }
+}
+
+// What one copy of an entry adds to the word at this position in a table.
+pub spec fn share(format: Format, cell_count: CellCount, key: [u8], value: [u8], at: Int) -> Int {
+  hash = hashing.hash_entry(format.seed, key, value)
+  width = format.words_per_cell()
+  if at >= 0 and hashing.cells_of(hash, cell_count).has(at / width) {
+    packing.word_at(at % width, key, value, hash)
+  } else {
+    0
   }
 }

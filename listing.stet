@@ -35,7 +35,7 @@ pub fn Table.list(self) -> Listing {
     if not cells.has(cell) or cells.any(other => is_peeled[other]) { continue }
 
     is_peeled[cell] = true
-    rest.add_copies(entry.key, entry.value, (-entry.copies).floor_mod(residue.modulus))
+    rest.add_copies(entry.key, entry.value, -entry.copies)
     pending.extend(cells)
     if entry.copies > 0 {
       found.ours.push(entry)

@@ -28,6 +28,13 @@ pub fn multiply(a: Residue, b: Residue) -> Residue {
   add(Int(product >> 61), Int(product % (1 << 61)) % modulus)
 }
 
+// Multiplies by a number of either sign.
+pub fn scale(a: Residue, factor: Int) -> Residue {
+  claim result == (factor * a).floor_mod(modulus)
+
+  multiply(factor.floor_mod(modulus), a)
+}
+
 // Returns the residue that gives 1 when it's multiplied by `a`. This is Euclid's algorithm, which
 // takes only a few steps for the small counts that cells usually have.
 pub fn invert(a: Residue) -> Residue {

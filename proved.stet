@@ -1,0 +1,85 @@
+// The laws that take several calls to state. Each makes the real calls, for any table and entries.
+// This file has no "pub module" line, so the package's users can't import it.
+
+import ./iblt { BadEntry, CellCount, Format, Table }
+import ./residue { modulus }
+
+pub data Change { key: List<u8>, value: List<u8>, is_removal: Bool }
+
+pub fn removing_undoes_adding(edit table: Table, key: [u8], value: [u8]) {
+  claim table == old table
+
+  table.add(key, value)
+  table.remove(key, value)
+}
+
+pub fn adding_undoes_removing(edit table: Table, key: [u8], value: [u8]) {
+  claim table == old table
+
+  table.remove(key, value)
+  table.add(key, value)
+}
+
+pub fn order_never_matters(
+  format: Format,
+  cell_count: CellCount,
+  a: [Change],
+  b: [Change],
+) -> Bool {
+  proved require is_permutation(a, b)
+  claim if succeeds { result }
+
+  table_after(format, cell_count, a) == table_after(format, cell_count, b)
+}
+
+// By the law above, it doesn't matter that the shared changes come first.
+pub fn what_is_shared_cancels(
+  format: Format,
+  cell_count: CellCount,
+  common: [Change],
+  ours: [Change],
+  theirs: [Change],
+) -> Bool {
+  claim if succeeds { result }
+
+  with_common = table_after(format, cell_count, common + ours)
+    .minus(table_after(format, cell_count, common + theirs))
+  with_common
+    == table_after(format, cell_count, ours).minus(table_after(format, cell_count, theirs))
+}
+
+fn table_after(format: Format, cell_count: CellCount, changes: [Change]) -> Table fails BadEntry {
+  claim succeeds == changes.all(change => format.fits(change.key, change.value))
+  claim if succeeds { is_total_of(result, format, cell_count, changes) }
+
+  var table = Table.new(format, cell_count)
+  for done, change in changes {
+    invariant is_total_of(table, format, cell_count, changes[..done])
+
+    if change.is_removal {
+      table.remove(change.key, change.value)
+    } else {
+      table.add(change.key, change.value)
+    }
+  }
+
+  table
+}
+
+spec fn is_total_of(
+  table: Table,
+  format: Format,
+  cell_count: CellCount,
+  changes: [Change],
+) -> Bool {
+  table.format == format
+    and table.cell_count == cell_count
+    and every at, word in table.all_words() {
+      word == changes.sum(change => effect(format, cell_count, change, at)).floor_mod(modulus)
+    }
+}
+
+spec fn effect(format: Format, cell_count: CellCount, change: Change, at: Int) -> Int {
+  share = iblt.share(format, cell_count, change.key, change.value, at)
+  if change.is_removal { -share } else { share }
+}
