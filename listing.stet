@@ -20,11 +20,22 @@ pub type Listing = complete(Difference) | incomplete(Difference)
 pub fn Table.list(self) -> Listing {
   claim terminates
 
+  // A listing is complete exactly when taking its entries out would empty every cell.
+  claim match result {
+    :complete(listed) => @consists_of(listed) and @could_hold(listed)
+    :incomplete(listed) => not @consists_of(listed) and @could_hold(listed)
+  }
+
   var rest = self, found = Difference {}
   var is_peeled = List.filled(@cell_count, false)
   var pending = List.filled_by(@cell_count, cell => cell)
   while pending.pop() is some(cell) {
     invariant pending.all(other => 0 <= other < @cell_count)
+    invariant rest.is_like(self) and @could_hold(found)
+    invariant every at, word in rest.words {
+      word == (@words[at] - @share_of(found, at)).floor_mod(residue.modulus)
+    }
+
     decreases (is_peeled.count(peeled => not peeled), pending.size)
 
     entry = rest.sole_entry(cell) else continue
@@ -51,6 +62,9 @@ pub fn Table.list(self) -> Listing {
 // if the entry is theirs.
 fn Table.sole_entry(self, cell: Size) -> Entry? {
   require cell < @cell_count
+  claim if result is some(entry) {
+    @format.fits(entry.key, entry.value) and 1 <= entry.copies.abs() <= residue.modulus / 2
+  }
 
   width = @format.words_per_cell()
   totals = @words[cell * width..(cell + 1) * width]
@@ -69,4 +83,24 @@ fn Table.sole_entry(self, cell: Size) -> Entry? {
   }
 
   Entry { key, value, copies: residue.signed(count) }
+}
+
+// Whether every word of every cell is just what these entries would make it.
+pub spec fn Table.consists_of(self, difference: Difference) -> Bool {
+  every at, word in @words { word == @share_of(difference, at).floor_mod(residue.modulus) }
+}
+
+pub spec fn Table.could_hold(self, difference: Difference) -> Bool {
+  every entry in difference.ours + difference.theirs {
+    entry.copies >= 1 and @format.fits(entry.key, entry.value)
+  }
+}
+
+spec fn Table.share_of(self, difference: Difference, at: Int) -> Int {
+  difference.ours.sum(
+    entry => entry.copies * share(@format, @cell_count, entry.key, entry.value, at)
+  )
+    - difference.theirs.sum(
+      entry => entry.copies * share(@format, @cell_count, entry.key, entry.value, at)
+    )
 }
