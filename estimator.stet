@@ -60,6 +60,8 @@ pub fn Estimator.estimate(self, theirs: Estimator) -> Size fails Mismatch {
 // make. At about one cell for each of your records, it's cheaper to send the records themselves.
 pub fn Estimator.suggest_cells(self, theirs: Estimator, max_cells: CellCount) -> CellCount
     fails Mismatch | TooDifferent {
+  claim if succeeds { result <= max_cells }
+
   estimate = @estimate(theirs)
 
   // The estimate may be low. A fifth is nearly four standard deviations, and the 4 is for a small

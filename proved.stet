@@ -1,7 +1,7 @@
 // The laws that take several calls to state. Each makes the real calls, for any table and entries.
 // This file has no "pub module" line, so the package's users can't import it.
 
-import ./iblt { BadEntry, CellCount, Format, Table }
+import ./iblt { BadEntry, CellCount, Estimator, Format, Table }
 import ./residue { modulus }
 
 pub data Change { key: List<u8>, value: List<u8>, is_removal: Bool }
@@ -46,6 +46,18 @@ pub fn what_is_shared_cancels(
     .minus(table_after(format, cell_count, common + theirs))
   with_common
     == table_after(format, cell_count, ours).minus(table_after(format, cell_count, theirs))
+}
+
+pub fn removing_undoes_adding_in_an_estimator(edit estimator: Estimator, key: [u8], value: [u8]) {
+  claim estimator == old estimator
+
+  estimator.add(key, value)
+  estimator.remove(key, value)
+}
+
+pub proof fn what_is_sent_arrives(table: Table, estimator: Estimator) {
+  claim Table.from_bytes(table.to_bytes()) == table
+  claim Estimator.from_bytes(estimator.to_bytes()) == estimator
 }
 
 fn table_after(format: Format, cell_count: CellCount, changes: [Change]) -> Table fails BadEntry {
