@@ -155,7 +155,6 @@ inline fn Table.add_copies(edit self, key: [u8], value: [u8], copies: Int) {
   cells = hashing.cells_of(hash, @cell_count)
   width = @format.words_per_cell()
   for column in 0..width {
-    invariant @is_like(old self)
     invariant every at, word in @words {
       word
         == if at % width < column and cells.has(at / width) {
@@ -170,7 +169,6 @@ inline fn Table.add_copies(edit self, key: [u8], value: [u8], copies: Int) {
     amount = residue.scale(packing.word_at(column, key, value, hash), copies)
     spec before = @words
     for done, cell in cells {
-      invariant @is_like(old self)
       invariant every at, word in @words {
         word
           == if at % width == column and cells[..done].has(at / width) {

@@ -30,7 +30,6 @@ pub fn Table.list(self) -> Listing {
   var is_peeled = List.filled(@cell_count, false)
   var pending = List.filled_by(@cell_count, cell => cell)
   while pending.pop() is some(cell) {
-    invariant pending.all(other => 0 <= other < @cell_count)
     invariant rest.is_like(self) and @could_hold(found)
     invariant every at, word in rest.words {
       word == (@words[at] - @share_of(found, at)).floor_mod(residue.modulus)
