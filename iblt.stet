@@ -11,7 +11,7 @@ part estimator, listing, sizing
 import bytes { Bytes }
 import ./hashing
 import ./packing
-import ./residue { Residue }
+import ./residue { Residue, reduced }
 
 pub type CellCount = hashing.CellCount
 pub type Width = packing.Width
@@ -112,9 +112,8 @@ pub fn Table.remove(edit self, key: [u8], value: [u8]) fails BadEntry {
 pub fn Table.minus(self, theirs: Table) -> Table fails Mismatch {
   claim succeeds == @is_like(theirs)
   claim if succeeds {
-    result.is_like(self) and every at, word in result.words {
-      word == (@words[at] - theirs.words[at]).floor_mod(residue.modulus)
-    }
+    result.is_like(self)
+      and every at, word in result.words { word == reduced(@words[at] - theirs.words[at]) }
   }
 
   if @format.seed != theirs.format.seed { fail :seed }
@@ -156,26 +155,16 @@ inline fn Table.add_copies(edit self, key: [u8], value: [u8], copies: Int) {
   width = @format.words_per_cell()
   for column in 0..width {
     invariant every at, word in @words {
-      word
-        == if at % width < column and cells.has(at / width) {
-          (old @words[at] + copies * packing.word_at(at % width, key, value, hash)).floor_mod(
-            residue.modulus
-          )
-        } else {
-          old @words[at]
-        }
+      added = if at % width < column { share(@format, @cell_count, key, value, at) } else { 0 }
+      word == reduced(old @words[at] + copies * added)
     }
 
     amount = residue.scale(packing.word_at(column, key, value, hash), copies)
     spec before = @words
     for done, cell in cells {
       invariant every at, word in @words {
-        word
-          == if at % width == column and cells[..done].has(at / width) {
-            (before[at] + amount) % residue.modulus
-          } else {
-            before[at]
-          }
+        is_done = at % width == column and cells[..done].has(at / width)
+        word == if is_done { reduced(before[at] + amount) } else { before[at] }
       }
 
       proof index_splits(cell, column, width)
@@ -196,9 +185,7 @@ pub spec fn Table.is_like(self, other: Table) -> Bool {
 // Whether this table is `before` with so many more copies of an entry, and no other change.
 pub spec fn Table.has_gained(self, before: Table, key: [u8], value: [u8], copies: Int) -> Bool {
   @is_like(before) and every at, word in @words {
-    word == (before.words[at] + copies * share(@format, @cell_count, key, value, at)).floor_mod(
-      residue.modulus
-    )
+    word == reduced(before.words[at] + copies * share(@format, @cell_count, key, value, at))
   }
 }
 

@@ -31,9 +31,7 @@ pub fn Table.list(self) -> Listing {
   var pending = List.filled_by(@cell_count, cell => cell)
   while pending.pop() is some(cell) {
     invariant rest.is_like(self) and @could_hold(found)
-    invariant every at, word in rest.words {
-      word == (@words[at] - @share_of(found, at)).floor_mod(residue.modulus)
-    }
+    invariant every at, word in rest.words { word == reduced(@words[at] - @share_of(found, at)) }
 
     decreases (is_peeled.count(peeled => not peeled), pending.size)
 
@@ -86,9 +84,10 @@ fn Table.sole_entry(self, cell: Size) -> Entry? {
 
 // Whether every word of every cell is just what these entries would make it.
 pub spec fn Table.consists_of(self, difference: Difference) -> Bool {
-  every at, word in @words { word == @share_of(difference, at).floor_mod(residue.modulus) }
+  every at, word in @words { word == reduced(@share_of(difference, at)) }
 }
 
+// Whether these entries all fit the format, and each has at least one copy.
 pub spec fn Table.could_hold(self, difference: Difference) -> Bool {
   every entry in difference.ours + difference.theirs {
     entry.copies >= 1 and @format.fits(entry.key, entry.value)
@@ -96,10 +95,9 @@ pub spec fn Table.could_hold(self, difference: Difference) -> Bool {
 }
 
 spec fn Table.share_of(self, difference: Difference, at: Int) -> Int {
-  difference.ours.sum(
-    entry => entry.copies * share(@format, @cell_count, entry.key, entry.value, at)
-  )
-    - difference.theirs.sum(
-      entry => entry.copies * share(@format, @cell_count, entry.key, entry.value, at)
-    )
+  @share_of_side(difference.ours, at) - @share_of_side(difference.theirs, at)
+}
+
+spec fn Table.share_of_side(self, entries: [Entry], at: Int) -> Int {
+  entries.sum(entry => entry.copies * share(@format, @cell_count, entry.key, entry.value, at))
 }

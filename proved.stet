@@ -2,7 +2,7 @@
 // This file has no "pub module" line, so the package's users can't import it.
 
 import ./iblt { BadEntry, CellCount, Estimator, Format, Table }
-import ./residue { modulus }
+import ./residue { reduced }
 
 pub data Change { key: List<u8>, value: List<u8>, is_removal: Bool }
 
@@ -87,7 +87,7 @@ spec fn is_total_of(
   table.format == format
     and table.cell_count == cell_count
     and every at, word in table.all_words() {
-      word == changes.sum(change => effect(format, cell_count, change, at)).floor_mod(modulus)
+      word == reduced(changes.sum(change => effect(format, cell_count, change, at)))
     }
 }
 

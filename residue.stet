@@ -7,6 +7,9 @@ pub const modulus = (1 << 61) - 1
 
 pub type Residue = Int where 0 <= it < modulus
 
+// The residue that stands for an exact number, for use in claims.
+pub spec fn reduced(number: Int) -> Int { number.floor_mod(modulus) }
+
 pub fn add(a: Residue, b: Residue) -> Residue {
   claim result == (a + b) % modulus
 
@@ -30,7 +33,7 @@ pub fn multiply(a: Residue, b: Residue) -> Residue {
 
 // Multiplies by a number of either sign.
 pub fn scale(a: Residue, factor: Int) -> Residue {
-  claim result == (factor * a).floor_mod(modulus)
+  claim result == reduced(factor * a)
 
   multiply(factor.floor_mod(modulus), a)
 }
@@ -55,7 +58,7 @@ pub fn invert(a: Residue) -> Residue {
 
 // Reads the upper half of the residues as negative numbers.
 pub fn signed(a: Residue) -> Int {
-  claim result.floor_mod(modulus) == a and result.abs() <= modulus / 2
+  claim reduced(result) == a and result.abs() <= modulus / 2
 
   if a > modulus / 2 { a - modulus } else { a }
 }
