@@ -12,3 +12,11 @@
 5. An overloaded table gives me what it recovered, and says that it's incomplete. It never makes up an entry, or puts one on the wrong side.
 6. A table of the suggested size nearly always lists the whole difference.
 7. Nothing that the other device sends can crash or hang my program.
+
+## Other rules
+- Removing an entry that isn't there is allowed, and it's then listed as theirs.
+- A table has from 4 to 2^32 - 1 cells. A key and a value can each have up to 16 MB, and either can be empty.
+- Listing leaves the table as it is, and gives its entries in no particular order.
+- An estimator counts n extra copies of one entry as n * n entries, so copies make it suggest a larger table than they need.
+- Damage inside a cell isn't noticed when a table is read. It makes the listing incomplete.
+- The same entries, format and size give the same bytes in every version, so that different versions can reconcile.
