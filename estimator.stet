@@ -30,12 +30,16 @@ pub fn Estimator.new(seed: u64) -> Estimator { Estimator { seed, counters: [0; c
 
 // Adds an entry, with the key and value that the table will be given.
 pub fn Estimator.add(edit self, key: [u8], value: [u8]) {
+  claim @has_gained(old self, key, value, 1)
+
   (counter, pull) = pull_of(@seed, key, value)
   @counters[counter] = @counters[counter] +% pull
 }
 
 // Takes out an entry, which needs the value that it was added with.
 pub fn Estimator.remove(edit self, key: [u8], value: [u8]) {
+  claim @has_gained(old self, key, value, -1)
+
   (counter, pull) = pull_of(@seed, key, value)
   @counters[counter] = @counters[counter] -% pull
 }
@@ -43,10 +47,15 @@ pub fn Estimator.remove(edit self, key: [u8], value: [u8]) {
 // Returns about how many entries only one side has. Even 0 is only an estimate, so it takes a table
 // to show that the sides agree. An entry that one side has n more copies of counts as n * n.
 pub fn Estimator.estimate(self, theirs: Estimator) -> Size fails Mismatch {
+  claim succeeds == (@seed == theirs.seed)
+  claim if succeeds { result == @squared_distance(theirs) }
+
   if @seed != theirs.seed { fail :seed }
 
   var total = 0
   for at, counter in @counters {
+    invariant total == range_list(0, at).sum(done => @squared_gap(theirs, done))
+
     distance = Int(i16.wrap(counter -% theirs.counters[at]))
     total += distance * distance
   }
@@ -83,7 +92,47 @@ pub fn Estimator.from_bytes(encoded: [u8]) -> Estimator fails Malformed {
 
 // Returns the counter that an entry pulls, and 1 or the 16-bit form of -1.
 fn pull_of(seed: u64, key: [u8], value: [u8]) -> (Size, u16) {
+  claim result.0 < counter_count and result.1 is 1 | 0xffff
+
   // The earlier draws choose the entry's cells in a table.
   bits = hashing.draw(hashing.hash_entry(seed, key, value), hashing.cells_per_entry)
   (Int(bits % counter_count), if bits >> 63 == 0 { 1 } else { 0xffff })
+}
+
+internal spec fn Estimator.all_counters(self) -> [u16] { @counters }
+
+// What a counter holds when its exact total is this number.
+pub spec fn wrapped(total: Int) -> Int { total.floor_mod(1 << 16) }
+
+// Whether this estimator is `before` with so many more copies of an entry, and no other change.
+pub spec fn Estimator.has_gained(
+  self,
+  before: Estimator,
+  key: [u8],
+  value: [u8],
+  copies: Int,
+) -> Bool {
+  @seed == before.seed and every at, counter in @counters {
+    counter == wrapped(before.counters[at] + copies * pull_on(@seed, key, value, at))
+  }
+}
+
+// What one copy of an entry adds to the counter at this position.
+pub spec fn pull_on(seed: u64, key: [u8], value: [u8], at: Int) -> Int {
+  (counter, pull) = pull_of(seed, key, value)
+  if at != counter { 0 } else if pull == 1 { 1 } else { -1 }
+}
+
+pub spec fn Estimator.squared_distance(self, theirs: Estimator) -> Int {
+  range_list(0, counter_count).sum(at => @squared_gap(theirs, at))
+}
+
+// The square of how far apart two counters are, going the shorter way around.
+internal spec fn Estimator.squared_gap(self, theirs: Estimator, at: Int) -> Int {
+  gap = min(@lead(theirs, at), (1 << 16) - @lead(theirs, at))
+  gap * gap
+}
+
+internal spec fn Estimator.lead(self, theirs: Estimator, at: Int) -> Int {
+  wrapped(Int(@counters.get(at) else 0) - Int(theirs.counters.get(at) else 0))
 }

@@ -55,6 +55,49 @@ pub fn removing_undoes_adding_in_an_estimator(edit estimator: Estimator, key: [u
   estimator.remove(key, value)
 }
 
+pub fn adding_undoes_removing_in_an_estimator(edit estimator: Estimator, key: [u8], value: [u8]) {
+  claim estimator == old estimator
+
+  estimator.remove(key, value)
+  estimator.add(key, value)
+}
+
+pub fn order_never_matters_in_an_estimator(seed: u64, a: [Change], b: [Change]) -> Bool {
+  proved require is_permutation(a, b)
+  claim result
+
+  estimator_after(seed, a) == estimator_after(seed, b)
+}
+
+pub fn what_is_shared_cancels_in_an_estimate(
+  seed: u64,
+  common: [Change],
+  ours: [Change],
+  theirs: [Change],
+) -> Bool {
+  claim succeeds and result
+
+  (all_ours, all_theirs) =
+    (estimator_after(seed, common + ours), estimator_after(seed, common + theirs))
+  (only_ours, only_theirs) = (estimator_after(seed, ours), estimator_after(seed, theirs))
+  prove every at in 0..all_ours.all_counters().size {
+    all_ours.squared_gap(all_theirs, at) == only_ours.squared_gap(only_theirs, at)
+  } by {
+    prove all_ours.lead(all_theirs, at) == only_ours.lead(only_theirs, at)
+  }
+
+  all_ours.estimate(all_theirs) == only_ours.estimate(only_theirs)
+}
+
+// An estimator that ignored its entries would keep all of the laws above, but not this one.
+pub fn one_difference_is_estimated_exactly(before: Estimator, key: [u8], value: [u8]) -> Bool {
+  claim succeeds and result
+
+  var after = before
+  after.add(key, value)
+  before.estimate(before) == 0 and after.estimate(before) == 1 and before.estimate(after) == 1
+}
+
 pub proof fn what_is_sent_arrives(table: Table, estimator: Estimator) {
   claim Table.from_bytes(table.to_bytes()) == table
   claim Estimator.from_bytes(estimator.to_bytes()) == estimator
@@ -94,4 +137,32 @@ spec fn is_total_of(
 spec fn effect(format: Format, cell_count: CellCount, change: Change, at: Int) -> Int {
   share = iblt.share(format, cell_count, change.key, change.value, at)
   if change.is_removal { -share } else { share }
+}
+
+fn estimator_after(seed: u64, changes: [Change]) -> Estimator {
+  claim is_pulled_by(result, seed, changes)
+
+  var estimator = Estimator.new(seed)
+  for done, change in changes {
+    invariant is_pulled_by(estimator, seed, changes[..done])
+
+    if change.is_removal {
+      estimator.remove(change.key, change.value)
+    } else {
+      estimator.add(change.key, change.value)
+    }
+  }
+
+  estimator
+}
+
+spec fn is_pulled_by(estimator: Estimator, seed: u64, changes: [Change]) -> Bool {
+  estimator.seed == seed and every at, counter in estimator.all_counters() {
+    counter == iblt.wrapped(changes.sum(change => pull(seed, change, at)))
+  }
+}
+
+spec fn pull(seed: u64, change: Change, at: Int) -> Int {
+  one_copy = iblt.pull_on(seed, change.key, change.value, at)
+  if change.is_removal { -one_copy } else { one_copy }
 }
