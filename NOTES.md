@@ -17,6 +17,7 @@
 - Removing an entry that isn't there is allowed, and it's then listed as theirs.
 - A table has from 4 to 2^32 - 1 cells. A key and a value can each have up to 16 MB, and either can be empty.
 - Listing leaves the table as it is, and gives its entries in no particular order.
-- An estimator counts n extra copies of one entry as n * n entries, so copies make it suggest a larger table than they need.
+- An estimator counts n extra copies of one entry as n * n entries, so copies make it suggest a larger table than they need. Past 32,768 copies its counter wraps, and they count for less again.
+- A suggestion has room for a fifth more entries than the estimate, and 4 more.
 - Damage inside a cell isn't noticed when a table is read. It makes the listing incomplete.
 - The same entries, format and size give the same bytes in every version, so that different versions can reconcile.

@@ -71,11 +71,30 @@ pub fn Estimator.suggest_cells(self, theirs: Estimator, max_cells: CellCount) ->
     fails Mismatch | TooDifferent {
   claim if succeeds { result <= max_cells }
 
+  // There's room for any difference up to a fifth more than the estimate, and 4 more.
+  spec allowed_for = @squared_distance(theirs) * 6 / 5 + 4
+  claim if succeeds {
+    every size: DifferenceSize {
+      if size <= allowed_for { cells_for(size) <= result }
+    }
+  }
+
+  // It's the smallest such table, and it's refused only if there's none within the limit.
+  claim succeeds
+    == (@seed == theirs.seed
+      and allowed_for <= 3_000_000_000
+      and cells_for(allowed_for) <= max_cells)
+  claim if succeeds { result == cells_for(allowed_for) }
+
   estimate = @estimate(theirs)
 
   // The estimate may be low. A fifth is nearly four standard deviations, and the 4 is for a small
   // difference, in which two pulls that cancel are a large share.
   if DifferenceSize.of(estimate + estimate / 5 + 4) is some(size) and cells_for(size) <= max_cells {
+    prove every smaller in 0..=size { cells_for(smaller) <= cells_for(size) } by {
+      more_entries_never_get_fewer_cells(smaller, size)
+    }
+
     return cells_for(size)
   }
 

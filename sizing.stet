@@ -17,3 +17,8 @@ pub fn cells_for(difference_size: DifferenceSize) -> CellCount {
   against_overload = difference_size * 13 / 10 + (49 * difference_size).isqrt()
   max(hashing.cells_per_entry, max(against_ties, against_overload))
 }
+
+pub proof fn more_entries_never_get_fewer_cells(fewer: DifferenceSize, more: DifferenceSize) {
+  require fewer <= more
+  claim cells_for(fewer) <= cells_for(more)
+}

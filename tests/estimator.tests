@@ -34,6 +34,13 @@ test "copies of an entry count as the square of their number" {
   expect ours.estimate(Estimator.new(1)) == 25
 }
 
+test "copies are forgotten when their number wraps a counter, but the table still has room" {
+  var ours = Estimator.new(1)
+  for _ in 0..65_536 { ours.add("ash", "v1") }
+  expect ours.estimate(Estimator.new(1)) == 0
+  expect ours.suggest_cells(Estimator.new(1), 1000) >= iblt.cells_for(1)
+}
+
 test "the estimate is within 15%, and the suggested table lists the difference" {
   (size, seed) = (each(20, 300, 4000), each(0..4))
   (ours, theirs) = (numbered_range(0, size), numbered_range(size / 2, size * 3 / 2))
@@ -46,6 +53,19 @@ test "the estimate is within 15%, and the suggested table lists the difference" 
       is :complete(found)
     and found.ours.size == size / 2
     and found.theirs.size == size / 2
+}
+
+// The last line shows that some of these seeds do need the margin.
+test "a suggestion has room for the real difference, even when the estimate is low" {
+  entries = numbered_range(0, each(10, 100, 2000))
+  var lowest = entries.size
+  for seed in 0..300 {
+    (ours, theirs) = (estimator_of(seed, entries), Estimator.new(u64(seed)))
+    lowest = min(lowest, ours.estimate(theirs))
+    expect ours.suggest_cells(theirs, 10_000) >= iblt.cells_for(entries.size)
+  }
+
+  expect lowest <= entries.size * 9 / 10
 }
 
 test "a suggestion may reach the caller's limit, but not pass it" {
