@@ -4,6 +4,8 @@
 // the value and then the key, seven bytes to a word. Above its bytes each has a marker bit that
 // shows how many there are, so the key's size doesn't need a word of its own.
 
+part proofs/packing
+
 import ./residue { Residue }
 
 pub const count_word = 0
@@ -19,6 +21,7 @@ pub type Width = Int where 0 <= it <= 1 << 24
 
 pub fn words_per_cell(max_key_size: Width, value_size: Width) -> WordIndex {
   claim result >= header_words
+  claim (result - header_words) * bytes_per_word >= max_key_size + value_size
 
   header_words + (max_key_size + value_size + bytes_per_word - 1) / bytes_per_word
 }
@@ -46,9 +49,17 @@ fn window(bytes: [u8], start: Int) -> [u8] {
 // that are a mixture of entries give none or nonsense, so the caller has to check the result.
 pub fn unpack(words: [Residue], value_size: Width) -> (List<u8>, List<u8>)? {
   require words.size >= header_words
+  spec body = words[header_words..]
+  claim (result is not none)
+    == (body.all(has_marker) and body.flat_map(bytes_in).size >= value_size)
+  claim if result is some((key, value)) {
+    value.size == value_size and value + key == body.flat_map(bytes_in)
+  }
 
   var contents = List<u8>()
-  for word in words[header_words..] {
+  for done, word in words[header_words..] {
+    invariant body[..done].all(has_marker) and contents == body[..done].flat_map(bytes_in)
+
     marker_at = u64(word).bit_width() - 1
     if marker_at < 0 or marker_at % 8 != 0 { return none }
     contents.extend(u64(word).le_bytes()[..marker_at / 8])
@@ -58,3 +69,15 @@ pub fn unpack(words: [Residue], value_size: Width) -> (List<u8>, List<u8>)? {
   key = contents.split_off(value_size)
   (key, contents)
 }
+
+// Whether these are the words of this entry, and there are enough of them to hold it.
+pub spec fn is_packing_of(words: [Residue], key: [u8], value: [u8], hash: u64) -> Bool {
+  header_words <= words.size < 1 << 23
+    and key.size + value.size <= (words.size - header_words) * bytes_per_word
+    and every at, word in words { word == word_at(at, key, value, hash) }
+}
+
+spec fn has_marker(word: Residue) -> Bool { u64(word).bit_width() % 8 == 1 }
+
+// The bytes that are below a word's marker.
+spec fn bytes_in(word: Residue) -> [u8] { u64(word).le_bytes()[..(u64(word).bit_width() - 1) / 8] }
