@@ -3,6 +3,8 @@
 // A total can't overflow, however many entries go into it. Unlike XOR or a sum that wraps at 2^64,
 // it can also be divided by any count, which recovers an entry that was added several times.
 
+part proofs/prime
+
 pub const modulus = (1 << 61) - 1
 
 pub type Residue = Int where 0 <= it < modulus
@@ -42,11 +44,23 @@ pub fn scale(a: Residue, factor: Int) -> Residue {
 // takes only a few steps for the small counts that cells usually have.
 pub fn invert(a: Residue) -> Residue {
   require a != 0
-  tested claim multiply(a, result) == 1
+  claim multiply(a, result) == 1
 
   var high = modulus, low: Residue = a, high_factor: Residue = 0, low_factor: Residue = 1
+  spec var high_weight = 1, low_weight = 0
   while low > 1 {
+    invariant multiply(a, high_factor) == high % modulus and multiply(a, low_factor) == low
+    invariant 0 < low < high <= modulus
+    invariant high_weight * high + low_weight * low == modulus
+      and high_weight > 0
+      and low_weight >= 0
     decreases low
+
+    // If `low` went into `high` exactly, it would go into the modulus too.
+    spec next_weight = high_weight * (high / low) + low_weight
+    proof modulus_is_prime(low, next_weight)
+    spec low_weight = high_weight
+    spec high_weight = next_weight
 
     next_factor = add(high_factor, negate(multiply(high / low, low_factor)))
     (high, low) = (low, high % low)
