@@ -59,8 +59,9 @@ pub fn Table.list(self) -> Listing {
 // if the entry is theirs.
 fn Table.sole_entry(self, cell: Size) -> Entry? {
   require cell < @cell_count
-  claim if result is some(entry) {
-    @format.fits(entry.key, entry.value) and 1 <= entry.copies.abs() <= residue.modulus / 2
+  claim if result is some(entry) { @format.is_just(@cell(cell), entry) }
+  claim every entry: Entry {
+    if @format.is_just(@cell(cell), entry) { result == entry }
   }
 
   width = @format.words_per_cell()
@@ -70,6 +71,7 @@ fn Table.sole_entry(self, cell: Size) -> Entry? {
 
   inverse = residue.invert(count)
   words = totals.map(total => residue.multiply(total, inverse))
+  proof dividing_gives_one_copy(@format, totals, inverse, words)
   (key, value) = try packing.unpack(words, @format.value_size)
   if not @format.fits(key, value) { return none }
 
@@ -77,6 +79,10 @@ fn Table.sole_entry(self, cell: Size) -> Entry? {
   hash = hashing.hash_entry(@format.seed, key, value)
   for at, word in words {
     if word != packing.word_at(at, key, value, hash) { return none }
+  }
+
+  prove every at, total in totals { total == reduced(residue.signed(count) * words[at]) } by {
+    residue.multiplying_undoes_dividing(total, residue.signed(count), inverse)
   }
 
   Entry { key, value, copies: residue.signed(count) }
@@ -100,4 +106,24 @@ spec fn Table.share_of(self, difference: Difference, at: Int) -> Int {
 
 spec fn Table.share_of_side(self, entries: [Entry], at: Int) -> Int {
   entries.sum(entry => entry.copies * share(@format, @cell_count, entry.key, entry.value, at))
+}
+
+spec fn Table.cell(self, cell: Int) -> [Residue] {
+  width = @format.words_per_cell()
+  if 0 <= cell < @cell_count { @words[cell * width..(cell + 1) * width] } else { [] }
+}
+
+// Whether a cell with these totals holds this entry and nothing else. As in `sole_entry`, the
+// number of copies is negative if the entry is theirs.
+spec fn Format.is_just(self, totals: [Residue], entry: Entry) -> Bool {
+  @fits(entry.key, entry.value)
+    and 1 <= entry.copies.abs() <= residue.modulus / 2
+    and totals.size == @words_per_cell()
+    and every at, total in totals {
+      total == reduced(entry.copies * packing.word_at(at, entry.key, entry.value, @hash_of(entry)))
+    }
+}
+
+spec fn Format.hash_of(self, entry: Entry) -> u64 {
+  hashing.hash_entry(@seed, entry.key, entry.value)
 }

@@ -76,3 +76,23 @@ pub fn signed(a: Residue) -> Int {
 
   if a > modulus / 2 { a - modulus } else { a }
 }
+
+pub proof fn multiplying_undoes_dividing(total: Residue, count: Int, inverse: Residue) {
+  require reduced(reduced(count) * inverse) == 1
+  claim reduced(count * reduced(total * inverse)) == total
+
+  factor_can_be_reduced(count, inverse)
+  factor_can_be_reduced(total * inverse, count)
+  factor_can_be_reduced(count * inverse, total)
+}
+
+pub proof fn dividing_undoes_multiplying(word: Residue, count: Int, inverse: Residue) {
+  require reduced(reduced(count) * inverse) == 1
+  claim reduced(reduced(count * word) * inverse) == word
+
+  factor_can_be_reduced(count, inverse)
+  factor_can_be_reduced(count * word, inverse)
+  factor_can_be_reduced(count * inverse, word)
+}
+
+proof fn factor_can_be_reduced(a: Int, b: Int) { claim reduced(reduced(a) * b) == reduced(a * b) }
