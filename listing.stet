@@ -26,12 +26,26 @@ pub fn Table.list(self) -> Listing {
     :incomplete(listed) => not @consists_of(listed) and @could_hold(listed)
   }
 
+  // It never stops early: nothing can be peeled from the table that's left.
+  claim match result {
+    :complete(listed) | :incomplete(listed) => any left: Table {
+      left.is_rest_of(self, listed) and left.is_stuck()
+    }
+  }
+
   var rest = self, found = Difference {}
   var is_peeled = List.filled(@cell_count, false)
   var pending = List.filled_by(@cell_count, cell => cell)
   while pending.pop() is some(cell) {
-    invariant rest.is_like(self) and @could_hold(found)
-    invariant every at, word in rest.words { word == reduced(@words[at] - @share_of(found, at)) }
+    invariant rest.is_rest_of(self, found) and @could_hold(found)
+    invariant is_peeled.size == @cell_count
+    invariant every at, peeled in is_peeled {
+      if peeled { rest.is_clear(at) }
+    }
+
+    invariant every at in 0..@cell_count {
+      pending.has(at) or @format.is_settled(rest.cell(at), at, is_peeled)
+    }
 
     decreases (is_peeled.count(peeled => not peeled), pending.size)
 
@@ -42,8 +56,21 @@ pub fn Table.list(self) -> Listing {
     // there. Such an entry could be passed back and forth between its cells forever.
     if not cells.has(cell) or cells.any(other => is_peeled[other]) { continue }
 
+    spec before = rest
+    spec was_peeled = is_peeled
     is_peeled[cell] = true
     rest.add_copies(entry.key, entry.value, -entry.copies)
+    proof peeling_clears_the_cell(before, rest, cell, entry)
+    prove every at in 0..@cell_count { cells.has(at) or rest.cell(at) == before.cell(at) } by {
+      other_cells_are_unchanged(before, rest, entry, at)
+    }
+
+    prove every at in 0..@cell_count {
+      if @format.is_settled(before.cell(at), at, was_peeled) {
+        @format.is_settled(before.cell(at), at, is_peeled)
+      }
+    }
+
     pending.extend(cells)
     if entry.copies > 0 {
       found.ours.push(entry)
@@ -52,6 +79,7 @@ pub fn Table.list(self) -> Listing {
     }
   }
 
+  prove rest.is_stuck()
   if rest.is_empty() { :complete(found) } else { :incomplete(found) }
 }
 
@@ -126,4 +154,27 @@ spec fn Format.is_just(self, totals: [Residue], entry: Entry) -> Bool {
 
 spec fn Format.hash_of(self, entry: Entry) -> u64 {
   hashing.hash_entry(@seed, entry.key, entry.value)
+}
+
+// Whether this table is what's left of `whole` when these entries are taken out.
+pub spec fn Table.is_rest_of(self, whole: Table, taken: Difference) -> Bool {
+  @is_like(whole)
+    and every at, word in @words { word == reduced(whole.words[at] - whole.share_of(taken, at)) }
+}
+
+// Whether no entry is alone in one of its cells. It doesn't count if another of its cells is empty,
+// since then it can't really be in the table.
+pub spec fn Table.is_stuck(self) -> Bool {
+  every cell in 0..@cell_count {
+    every entry: Entry {
+      cells = hashing.cells_of(@format.hash_of(entry), @cell_count)
+      if cells.has(cell) and @format.is_just(@cell(cell), entry) {
+        cells.any(other => @is_clear(other))
+      }
+    }
+  }
+}
+
+spec fn Table.is_clear(self, cell: Int) -> Bool {
+  every total in @cell(cell) { total == 0 }
 }

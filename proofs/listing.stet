@@ -31,3 +31,40 @@ proof fn dividing_gives_one_copy(
     packing.unpacking_undoes_packing(words, entry.key, entry.value, hash)
   }
 }
+
+// Whether a cell with these totals has no need to be looked at again until they change.
+spec fn Format.is_settled(self, totals: [Residue], cell: Int, is_peeled: [Bool]) -> Bool {
+  4 <= is_peeled.size < 1 << 32 and every entry: Entry {
+    cells = hashing.cells_of(@hash_of(entry), is_peeled.size)
+    if cells.has(cell) and @is_just(totals, entry) { cells.any(other => is_peeled[other]) }
+  }
+}
+
+proof fn peeling_clears_the_cell(before: Table, after: Table, cell: Int, entry: Entry) {
+  require before.format.is_just(before.cell(cell), entry)
+  require hashing.cells_of(before.format.hash_of(entry), before.cell_count).has(cell)
+  require after.has_gained(before, entry.key, entry.value, -entry.copies)
+  claim after.is_clear(cell)
+
+  width = before.format.words_per_cell()
+  prove every column in 0..width { after.cell(cell)[column] == 0 } by {
+    index_splits(cell, column, width)
+    prove before.cell(cell)[column] == before.words[cell * width + column]
+    prove after.words[cell * width + column] == 0
+  }
+}
+
+proof fn other_cells_are_unchanged(before: Table, after: Table, entry: Entry, cell: Int) {
+  require 0 <= cell < before.cell_count,
+    after.has_gained(before, entry.key, entry.value, -entry.copies)
+  claim hashing.cells_of(before.format.hash_of(entry), before.cell_count).has(cell)
+    or after.cell(cell) == before.cell(cell)
+
+  width = before.format.words_per_cell()
+  if not hashing.cells_of(before.format.hash_of(entry), before.cell_count).has(cell) {
+    prove every column in 0..width { after.cell(cell)[column] == before.cell(cell)[column] } by {
+      index_splits(cell, column, width)
+      prove after.words[cell * width + column] == before.words[cell * width + column]
+    }
+  }
+}
