@@ -26,11 +26,17 @@ pub fn Table.list(self) -> Listing {
     :incomplete(listed) => not @consists_of(listed) and @could_hold(listed)
   }
 
-  // It never stops early: nothing can be peeled from the table that's left.
+  // It never stops early, since nothing can be peeled from the table that's left. And each entry
+  // accounts for one of its cells in full, checksum and all, which a made-up one is unlikely to do.
   claim match result {
     :complete(listed) | :incomplete(listed) => any left: Table {
-      left.is_rest_of(self, listed) and left.is_stuck()
+      left.is_rest_of(self, listed) and left.is_stuck() and left.has_empty_cell_for_each(listed)
     }
+  }
+
+  // No entry is listed twice, or on both sides.
+  claim match result {
+    :complete(listed) | :incomplete(listed) => listed.has_no_repeats()
   }
 
   var rest = self, found = Difference {}
@@ -38,6 +44,11 @@ pub fn Table.list(self) -> Listing {
   var pending = List.filled_by(@cell_count, cell => cell)
   while pending.pop() is some(cell) {
     invariant rest.is_rest_of(self, found) and @could_hold(found)
+    invariant found.has_no_repeats()
+    invariant every listed in found.ours + found.theirs {
+      hashing.cells_of(@format.hash_of(listed), @cell_count).any(at => is_peeled[at])
+    }
+
     invariant is_peeled.size == @cell_count
     invariant every at, peeled in is_peeled {
       if peeled { rest.is_clear(at) }
@@ -55,6 +66,10 @@ pub fn Table.list(self) -> Listing {
     // A peeled cell has no entries left, so only a damaged or forged table has one that belongs
     // there. Such an entry could be passed back and forth between its cells forever.
     if not cells.has(cell) or cells.any(other => is_peeled[other]) { continue }
+
+    prove every listed in found.ours + found.theirs {
+      listed.key != entry.key or listed.value != entry.value
+    }
 
     spec before = rest
     spec was_peeled = is_peeled
@@ -173,6 +188,16 @@ pub spec fn Table.is_stuck(self) -> Bool {
       }
     }
   }
+}
+
+pub spec fn Table.has_empty_cell_for_each(self, difference: Difference) -> Bool {
+  every entry in difference.ours + difference.theirs {
+    hashing.cells_of(@format.hash_of(entry), @cell_count).any(cell => @is_clear(cell))
+  }
+}
+
+pub spec fn Difference.has_no_repeats(self) -> Bool {
+  (@ours + @theirs).all_distinct(entry => (entry.key, entry.value))
 }
 
 spec fn Table.is_clear(self, cell: Int) -> Bool {
