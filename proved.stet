@@ -27,6 +27,7 @@ pub fn order_never_matters(
   b: [Change],
 ) -> Bool {
   proved require is_permutation(a, b)
+  claim succeeds == all_fit(format, a)
   claim if succeeds { result }
 
   table_after(format, cell_count, a) == table_after(format, cell_count, b)
@@ -40,12 +41,39 @@ pub fn what_is_shared_cancels(
   ours: [Change],
   theirs: [Change],
 ) -> Bool {
+  claim succeeds == all_fit(format, common + ours + theirs)
   claim if succeeds { result }
 
   with_common = table_after(format, cell_count, common + ours)
     .minus(table_after(format, cell_count, common + theirs))
   with_common
     == table_after(format, cell_count, ours).minus(table_after(format, cell_count, theirs))
+}
+
+// An entry only cancels itself, even if another one has the same hash.
+pub fn entries_that_differ_never_cancel(
+  before: Table,
+  key: [u8],
+  value: [u8],
+  other_key: [u8],
+  other_value: [u8],
+) -> Bool {
+  claim succeeds == (before.format.fits(key, value) and before.format.fits(other_key, other_value))
+  claim if succeeds { result }
+
+  var table = before
+  table.add(key, value)
+  table.remove(other_key, other_value)
+  if table == before {
+    prove every at in 0..table.all_words().size {
+      iblt.share(table.format, table.cell_count, key, value, at)
+        == iblt.share(table.format, table.cell_count, other_key, other_value, at)
+    }
+
+    proof iblt.shares_belong_to_one_entry(table, key, value, other_key, other_value)
+  }
+
+  (table == before) == (key == other_key and value == other_value)
 }
 
 pub fn removing_undoes_adding_in_an_estimator(edit estimator: Estimator, key: [u8], value: [u8]) {
@@ -104,7 +132,7 @@ pub proof fn what_is_sent_arrives(table: Table, estimator: Estimator) {
 }
 
 fn table_after(format: Format, cell_count: CellCount, changes: [Change]) -> Table fails BadEntry {
-  claim succeeds == changes.all(change => format.fits(change.key, change.value))
+  claim succeeds == all_fit(format, changes)
   claim if succeeds { is_total_of(result, format, cell_count, changes) }
 
   var table = Table.new(format, cell_count)
@@ -119,6 +147,10 @@ fn table_after(format: Format, cell_count: CellCount, changes: [Change]) -> Tabl
   }
 
   table
+}
+
+spec fn all_fit(format: Format, changes: [Change]) -> Bool {
+  changes.all(change => format.fits(change.key, change.value))
 }
 
 spec fn is_total_of(

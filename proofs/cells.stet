@@ -1,4 +1,4 @@
-// The lemmas that listing.stet's proofs use.
+// The lemmas about a table's cells, for the proofs in listing.stet and proved.stet.
 
 part of iblt
 
@@ -67,4 +67,39 @@ proof fn other_cells_are_unchanged(before: Table, after: Table, entry: Entry, ce
       prove after.words[cell * width + column] == before.words[cell * width + column]
     }
   }
+}
+
+internal proof fn shares_belong_to_one_entry(
+  table: Table,
+  key: [u8],
+  value: [u8],
+  other_key: [u8],
+  other_value: [u8],
+) {
+  require table.format.fits(key, value), table.format.fits(other_key, other_value)
+  require every at in 0..table.all_words().size {
+    share(table.format, table.cell_count, key, value, at)
+      == share(table.format, table.cell_count, other_key, other_value, at)
+  }
+
+  claim key == other_key and value == other_value
+
+  hash = hashing.hash_entry(table.format.seed, key, value)
+  other_hash = hashing.hash_entry(table.format.seed, other_key, other_value)
+  width = table.format.words_per_cell()
+
+  // The count shows that the other entry is in this cell too.
+  cell = hashing.cells_of(hash, table.cell_count)[0]
+  index_splits(cell, packing.count_word, width)
+  prove share(table.format, table.cell_count, other_key, other_value, cell * width) == 1
+  words = range_list(0, width).map(column => packing.word_at(column, key, value, hash))
+  prove every column, word in words {
+    word == packing.word_at(column, other_key, other_value, other_hash)
+  } by {
+    index_splits(cell, column, width)
+    prove share(table.format, table.cell_count, other_key, other_value, cell * width + column)
+      == word
+  }
+
+  packing.words_belong_to_one_entry(words, key, value, hash, other_key, other_value, other_hash)
 }
