@@ -54,6 +54,12 @@ fn list_widest_entry() {
   var table = Table.new(Format { max_key_size: width, value_size: width, seed: 1 }, 4)
   table.add(entry.key, entry.value)
   if table.list() != :complete(Difference { ours: [entry] }) { panic("the widest entry was lost") }
+
+  // These two average out to an entry that was never added, which only its last byte gives away.
+  var other = copy entry.value
+  other[width - 1] += 2
+  table.add(entry.key, other)
+  if table.list() != :incomplete(Difference {}) { panic("an entry was made up") }
 }
 
 fn main() {
