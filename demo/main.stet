@@ -6,6 +6,8 @@ import iblt { Entry, Estimator, Format, Table }
 // Each record has a name, and a version that goes up when it's edited.
 type Device { versions: Map<Text, u32> }
 
+data UnexpectedFormat {}
+
 fn Device.estimator(self, seed: u64) -> Estimator {
   var estimator = Estimator.new(seed)
   for name, version in @versions { estimator.add(name, version.be_bytes()) }
@@ -16,6 +18,13 @@ fn Device.table(self, format: Format, cell_count: iblt.CellCount) -> Table {
   var table = Table.new(format, cell_count)
   for name, version in @versions { table.add(name, version.be_bytes()) }
   table
+}
+
+// Subtracts another device's table from one of our own. The formats are compared first, or a few
+// bytes of narrow cells could make us allocate as many wide ones.
+fn Device.minus(self, format: Format, theirs: Table) -> Table {
+  if theirs.format != format { fail UnexpectedFormat {} }
+  @table(format, theirs.cell_count).minus(theirs)
 }
 
 fn print_entries(side: Str, entries: [Entry]) {
@@ -40,8 +49,7 @@ fn compare(laptop: Device, phone: Device, seed: u64) {
   Console.print("the phone sends a table of {cell_count} cells in {reply.size} bytes")
 
   // The laptop subtracts that from its own table of the same size.
-  phone_table = Table.from_bytes(reply)
-  match laptop.table(format, phone_table.cell_count).minus(phone_table).list() {
+  match laptop.minus(format, Table.from_bytes(reply)).list() {
     :complete(difference) => {
       print_entries("laptop", difference.ours)
       print_entries("phone", difference.theirs)

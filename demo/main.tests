@@ -11,3 +11,10 @@ test "the devices find the new, the deleted and the edited record" {
     "only the phone has note-7, version 1",
   ]
 }
+
+// A table of as many cells in our format would take 2 TB.
+test "a table of another format is refused before one of ours is made to match it" {
+  wide = Format { max_key_size: 16, value_size: 1 << 24, seed: 1 }
+  narrow = Table.new(Format { max_key_size: 0, value_size: 0, seed: 1 }, 100_000)
+  expect Device { versions: Map() }.minus(wide, narrow) fails UnexpectedFormat {}
+}
