@@ -91,9 +91,7 @@ pub fn Estimator.suggest_cells(self, theirs: Estimator, max_cells: CellCount) ->
   // The estimate may be low. A fifth is nearly four standard deviations, and the 4 is for a small
   // difference, in which two pulls that cancel are a large share.
   if DifferenceSize.of(estimate + estimate / 5 + 4) is some(size) and cells_for(size) <= max_cells {
-    prove every smaller in 0..=size { cells_for(smaller) <= cells_for(size) } by {
-      more_entries_never_get_fewer_cells(smaller, size)
-    }
+    prove every smaller in 0..=size { cells_for(smaller) <= cells_for(size) }
 
     return cells_for(size)
   }
@@ -110,7 +108,7 @@ pub fn Estimator.from_bytes(encoded: [u8]) -> Estimator fails Malformed {
 }
 
 // Returns the counter that an entry pulls, and 1 or the 16-bit form of -1.
-fn pull_of(seed: u64, key: [u8], value: [u8]) -> (Size, u16) {
+internal fn pull_of(seed: u64, key: [u8], value: [u8]) -> (Size, u16) {
   claim result.0 < counter_count and result.1 is 1 | 0xffff
 
   // The earlier draws choose the entry's cells in a table.

@@ -65,11 +65,6 @@ pub fn entries_that_differ_never_cancel(
   table.add(key, value)
   table.remove(other_key, other_value)
   if table == before {
-    prove every at in 0..table.all_words().size {
-      iblt.share(table.format, table.cell_count, key, value, at)
-        == iblt.share(table.format, table.cell_count, other_key, other_value, at)
-    }
-
     proof iblt.shares_belong_to_one_entry(table, key, value, other_key, other_value)
   }
 
@@ -123,6 +118,14 @@ pub fn one_difference_is_estimated_exactly(before: Estimator, key: [u8], value: 
 
   var after = before
   after.add(key, value)
+
+  // The entry's own counter is the only one that has moved.
+  spec moved = iblt.pull_of(before.seed, key, value).0
+  prove every at in 0..before.all_counters().size {
+    after.squared_gap(before, at) == before.squared_gap(after, at)
+      and after.squared_gap(before, at) == if at == moved { 1 } else { 0 }
+  }
+
   before.estimate(before) == 0 and after.estimate(before) == 1 and before.estimate(after) == 1
 }
 
@@ -175,9 +178,7 @@ fn estimator_after(seed: u64, changes: [Change]) -> Estimator {
   claim is_pulled_by(result, seed, changes)
 
   var estimator = Estimator.new(seed)
-  for done, change in changes {
-    invariant is_pulled_by(estimator, seed, changes[..done])
-
+  for change in changes {
     if change.is_removal {
       estimator.remove(change.key, change.value)
     } else {

@@ -81,8 +81,6 @@ pub proof fn multiplying_undoes_dividing(total: Residue, count: Int, inverse: Re
   require reduced(reduced(count) * inverse) == 1
   claim reduced(count * reduced(total * inverse)) == total
 
-  factor_can_be_reduced(count, inverse)
-  factor_can_be_reduced(total * inverse, count)
   factor_can_be_reduced(count * inverse, total)
 }
 
@@ -90,8 +88,6 @@ pub proof fn dividing_undoes_multiplying(word: Residue, count: Int, inverse: Res
   require reduced(reduced(count) * inverse) == 1
   claim reduced(reduced(count * word) * inverse) == word
 
-  factor_can_be_reduced(count, inverse)
-  factor_can_be_reduced(count * word, inverse)
   factor_can_be_reduced(count * inverse, word)
 }
 

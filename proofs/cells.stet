@@ -47,11 +47,7 @@ proof fn peeling_clears_the_cell(before: Table, after: Table, cell: Int, entry: 
   claim after.is_clear(cell)
 
   width = before.format.words_per_cell()
-  prove every column in 0..width { after.cell(cell)[column] == 0 } by {
-    index_splits(cell, column, width)
-    prove before.cell(cell)[column] == before.words[cell * width + column]
-    prove after.words[cell * width + column] == 0
-  }
+  prove every column in 0..width { after.cell(cell)[column] == 0 }
 }
 
 proof fn other_cells_are_unchanged(before: Table, after: Table, entry: Entry, cell: Int) {
@@ -59,14 +55,6 @@ proof fn other_cells_are_unchanged(before: Table, after: Table, entry: Entry, ce
     after.has_gained(before, entry.key, entry.value, -entry.copies)
   claim hashing.cells_of(before.format.hash_of(entry), before.cell_count).has(cell)
     or after.cell(cell) == before.cell(cell)
-
-  width = before.format.words_per_cell()
-  if not hashing.cells_of(before.format.hash_of(entry), before.cell_count).has(cell) {
-    prove every column in 0..width { after.cell(cell)[column] == before.cell(cell)[column] } by {
-      index_splits(cell, column, width)
-      prove after.words[cell * width + column] == before.words[cell * width + column]
-    }
-  }
 }
 
 internal proof fn shares_belong_to_one_entry(
@@ -96,7 +84,6 @@ internal proof fn shares_belong_to_one_entry(
   prove every column, word in words {
     word == packing.word_at(column, other_key, other_value, other_hash)
   } by {
-    index_splits(cell, column, width)
     prove share(table.format, table.cell_count, other_key, other_value, cell * width + column)
       == word
   }

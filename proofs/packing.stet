@@ -26,7 +26,6 @@ pub proof fn words_belong_to_one_entry(
 
   first_words_read_back(words, key, value, hash, words.size - header_words)
   first_words_read_back(words, other_key, other_value, other_hash, words.size - header_words)
-  prove value + key == other_value + other_key
 }
 
 proof fn first_words_read_back(words: [Residue], key: [u8], value: [u8], hash: u64, count: Int) {
@@ -55,7 +54,6 @@ proof fn word_reads_back(at: WordIndex, key: [u8], value: [u8], hash: u64) {
 
   low = window(value, start)
   high = window(key, start - value.size)
-  prove low + high == (value + key)[min(start, size)..min(start + bytes_per_word, size)]
   joined_word_reads_back(low, high, word_at(at, key, value, hash))
 }
 

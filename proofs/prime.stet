@@ -62,8 +62,6 @@ proof fn pairs_differ(divisor: Int, i: Int, j: Int) {
   claim pair_at(divisor, i) != pair_at(divisor, j)
 
   if pair_at(divisor, i) == pair_at(divisor, j) {
-    index_splits(term(i).floor_mod(divisor), term(i + 1).floor_mod(divisor), divisor)
-    index_splits(term(j).floor_mod(divisor), term(j + 1).floor_mod(divisor), divisor)
     same_remainder(divisor, term(i), term(j))
     same_remainder(divisor, term(i + 1), term(j + 1))
     steps_alike(divisor, 0, j - i, i)
@@ -89,8 +87,6 @@ proof fn has_no_shorter_period(divisor: Int, count: Int, unit: Int, doublings: I
     if count < pow2(doublings) {
       has_no_shorter_period(divisor, count, 2 * unit, doublings - 1)
     } else {
-      prove 2 * period - (1 << 61) == (count - pow2(doublings)) * (2 * unit)
-      compares_through(divisor, 1 << 61, 2 * period)
       steps_alike(divisor, 0, 2 * period - (1 << 61), 1 << 61)
       has_no_shorter_period(divisor, count - pow2(doublings), 2 * unit, doublings - 1)
     }
@@ -100,9 +96,6 @@ proof fn has_no_shorter_period(divisor: Int, count: Int, unit: Int, doublings: I
 proof fn compares_through(divisor: Int, i: Int, j: Int) {
   require in_step(divisor, 0, i)
   claim in_step(divisor, 0, j) == in_step(divisor, i, j)
-
-  multiples_combine(divisor, term(i) - term(0), 1, term(j) - term(i))
-  multiples_combine(divisor, term(i + 1) - term(1), 1, term(j + 1) - term(i + 1))
 }
 
 // The rule for the terms can be run both forward and backward.
@@ -111,11 +104,7 @@ proof fn steps_alike(divisor: Int, i: Int, j: Int, steps: Int) {
   decreases steps
   claim in_step(divisor, i, j) == in_step(divisor, i + steps, j + steps)
 
-  if steps > 0 {
-    steps_alike(divisor, i + 1, j + 1, steps - 1)
-    multiples_combine(divisor, term(j + 1) - term(i + 1), 4, term(i) - term(j))
-    negative_is_multiple(divisor, term(j) - term(i))
-  }
+  if steps > 0 { steps_alike(divisor, i + 1, j + 1, steps - 1) }
 }
 
 proof fn sign_changes_halfway(divisor: Int, cofactor: Int) {
@@ -130,7 +119,8 @@ proof fn sign_changes_halfway(divisor: Int, cofactor: Int) {
   terms_multiply(3 * quarter, quarter)
   terms_multiply(3 * quarter + 1, quarter)
   multiples_combine(divisor, term(quarter), term(3 * quarter) - term(quarter), 0)
-  multiples_combine(divisor, term(quarter), term(3 * quarter + 1) - term(quarter + 1), 0)
+
+  // Halfway, the first term has gone from 2 to -2, and an odd divisor can tell those apart.
   multiples_combine(divisor, term(quarter), term(quarter), -4)
   prove not divides(divisor, -4)
 }
@@ -168,7 +158,7 @@ proof fn squaring_doubles_the_position(at: Int, squarings: Int) {
 proof fn passes_lucas_lehmer() {
   claim reduced(term(1 << 59)) == 0
 
-  prove lucas_lehmer(4, 59) == 0 by { unfold lucas_lehmer(4, 59) 60 }
+  prove lucas_lehmer(4, 59) == 0
 
   squaring_doubles_the_position(1, 59)
 }
@@ -195,10 +185,6 @@ proof fn multiples_combine(divisor: Int, multiple: Int, factor: Int, other: Int)
       multiple_of(divisor, total.floor_div(divisor) - times, other)
     }
   }
-}
-
-proof fn negative_is_multiple(divisor: Int, number: Int) {
-  claim divides(divisor, -number) == divides(divisor, number)
 }
 
 proof fn same_remainder(divisor: Int, a: Int, b: Int) {
