@@ -43,17 +43,8 @@ pub fn Table.list(self) -> Listing {
   var is_peeled = List.filled(@cell_count, false)
   var pending = List.filled_by(@cell_count, cell => cell)
   while pending.pop() is some(cell) {
-    invariant rest.is_rest_of(self, found) and @could_hold(found)
-    invariant found.has_no_repeats()
-    invariant every listed in found.ours + found.theirs {
-      hashing.cells_of(@format.hash_of(listed), @cell_count).any(at => is_peeled[at])
-    }
-
-    invariant is_peeled.size == @cell_count
-    invariant every at, peeled in is_peeled {
-      if peeled { rest.is_clear(at) }
-    }
-
+    invariant rest.is_rest_of(self, found) and @could_hold(found) and found.has_no_repeats()
+    invariant rest.marks_empty_cells(is_peeled) and @marks_a_cell_of_each(is_peeled, found)
     invariant every at in 0..@cell_count {
       pending.has(at) or @format.is_settled(rest.cell(at), at, is_peeled)
     }
@@ -72,20 +63,11 @@ pub fn Table.list(self) -> Listing {
     }
 
     spec before = rest
-    spec was_peeled = is_peeled
+    proof settled_cells_stay_settled(rest, is_peeled, cell)
     is_peeled[cell] = true
     rest.add_copies(entry.key, entry.value, -entry.copies)
     proof peeling_clears_the_cell(before, rest, cell, entry)
-    prove every at in 0..@cell_count { cells.has(at) or rest.cell(at) == before.cell(at) } by {
-      other_cells_are_unchanged(before, rest, entry, at)
-    }
-
-    prove every at in 0..@cell_count {
-      if @format.is_settled(before.cell(at), at, was_peeled) {
-        @format.is_settled(before.cell(at), at, is_peeled)
-      }
-    }
-
+    proof other_cells_are_unchanged(before, rest, entry)
     pending.extend(cells)
     if entry.copies > 0 {
       found.ours.push(entry)

@@ -32,6 +32,17 @@ proof fn dividing_gives_one_copy(
   }
 }
 
+spec fn Table.marks_empty_cells(self, is_peeled: [Bool]) -> Bool {
+  is_peeled.size == @cell_count
+    and every cell, peeled in is_peeled { not peeled or @is_clear(cell) }
+}
+
+spec fn Table.marks_a_cell_of_each(self, is_peeled: [Bool], found: Difference) -> Bool {
+  is_peeled.size == @cell_count and every entry in found.ours + found.theirs {
+    hashing.cells_of(@format.hash_of(entry), @cell_count).any(cell => is_peeled[cell])
+  }
+}
+
 // Whether a cell with these totals has no need to be looked at again until they change.
 spec fn Format.is_settled(self, totals: [Residue], cell: Int, is_peeled: [Bool]) -> Bool {
   4 <= is_peeled.size < 1 << 32 and every entry: Entry {
@@ -50,11 +61,22 @@ proof fn peeling_clears_the_cell(before: Table, after: Table, cell: Int, entry: 
   prove every column in 0..width { after.cell(cell)[column] == 0 }
 }
 
-proof fn other_cells_are_unchanged(before: Table, after: Table, entry: Entry, cell: Int) {
-  require 0 <= cell < before.cell_count,
-    after.has_gained(before, entry.key, entry.value, -entry.copies)
-  claim hashing.cells_of(before.format.hash_of(entry), before.cell_count).has(cell)
-    or after.cell(cell) == before.cell(cell)
+proof fn other_cells_are_unchanged(before: Table, after: Table, entry: Entry) {
+  require after.has_gained(before, entry.key, entry.value, -entry.copies)
+
+  spec cells = hashing.cells_of(before.format.hash_of(entry), before.cell_count)
+  claim every cell in 0..before.cell_count {
+    cells.has(cell) or after.cell(cell) == before.cell(cell)
+  }
+}
+
+proof fn settled_cells_stay_settled(table: Table, is_peeled: [Bool], peeled: Int) {
+  require 0 <= peeled < is_peeled.size
+  claim every cell in 0..table.cell_count {
+    if table.format.is_settled(table.cell(cell), cell, is_peeled) {
+      table.format.is_settled(table.cell(cell), cell, is_peeled.with_item_at(peeled, true))
+    }
+  }
 }
 
 internal proof fn shares_belong_to_one_entry(
