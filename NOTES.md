@@ -6,10 +6,10 @@
 
 ## Rules that must always hold
 1. Adding an entry and then removing it leaves every cell exactly as it was.
-2. The order in which I add and remove entries never matters.
-3. What both devices hold cancels, however much of it there is.
+2. The order in which I add and remove entries never matters, in a table or an estimator.
+3. What both devices hold cancels, however much of it there is, in a table or an estimate.
 4. A listing is called complete only when every cell has been emptied, so nothing is missing from it.
-5. An overloaded table gives me what it recovered, and says that it's incomplete. It never makes up an entry, or puts one on the wrong side.
+5. An overloaded table gives me all that peeling can recover, and says that it's incomplete. It never makes up an entry, or puts one on the wrong side.
 6. A table of the suggested size nearly always lists the whole difference.
 7. Nothing that the other device sends can crash or hang my program.
 
