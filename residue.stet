@@ -63,6 +63,7 @@ pub fn invert(a: Residue) -> Residue {
     spec high_weight = next_weight
 
     next_factor = add(high_factor, negate(multiply(high / low, low_factor)))
+    proof factors_follow_the_remainders(a, high, low, high_factor, low_factor)
     (high, low) = (low, high % low)
     (high_factor, low_factor) = (low_factor, next_factor)
   }
@@ -89,6 +90,25 @@ pub proof fn dividing_undoes_multiplying(word: Residue, count: Int, inverse: Res
   claim reduced(reduced(count * word) * inverse) == word
 
   factor_can_be_reduced(count * inverse, word)
+}
+
+proof fn factors_follow_the_remainders(
+  a: Int,
+  high: Int,
+  low: Int,
+  high_factor: Int,
+  low_factor: Int,
+) {
+  require 0 < low < high <= modulus
+  require reduced(a * high_factor) == reduced(high), reduced(a * low_factor) == low
+
+  spec quotient = high / low
+  claim reduced(a * reduced(high_factor - reduced(quotient * low_factor))) == high % low
+
+  // Each line leaves the prover just one product to reduce.
+  factor_can_be_reduced(high_factor - quotient * low_factor, a)
+  factor_can_be_reduced(a * low_factor, quotient)
+  prove reduced(a * high_factor - a * low_factor * quotient) == reduced(high - low * quotient)
 }
 
 proof fn factor_can_be_reduced(a: Int, b: Int) { claim reduced(reduced(a) * b) == reduced(a * b) }
