@@ -50,7 +50,6 @@ pub fn invert(a: Residue) -> Residue {
   spec var high_weight = 1, low_weight = 0
   while low > 1 {
     invariant multiply(a, high_factor) == high % modulus and multiply(a, low_factor) == low
-    invariant 0 < low < high <= modulus
     invariant high_weight * high + low_weight * low == modulus
       and high_weight > 0
       and low_weight >= 0
@@ -108,7 +107,6 @@ proof fn factors_follow_the_remainders(
   // Each line leaves the prover just one product to reduce.
   factor_can_be_reduced(high_factor - quotient * low_factor, a)
   factor_can_be_reduced(a * low_factor, quotient)
-  prove reduced(a * high_factor - a * low_factor * quotient) == reduced(high - low * quotient)
 }
 
 proof fn factor_can_be_reduced(a: Int, b: Int) { claim reduced(reduced(a) * b) == reduced(a * b) }

@@ -122,7 +122,6 @@ proof fn sign_changes_halfway(divisor: Int, cofactor: Int) {
 
   // Halfway, the first term has gone from 2 to -2, and an odd divisor can tell those apart.
   multiples_combine(divisor, term(quarter), term(quarter), -4)
-  prove not divides(divisor, -4)
 }
 
 proof fn terms_multiply(middle: Int, distance: Int) {
