@@ -54,3 +54,17 @@ test "a flipped bit is refused, or gives an incomplete listing of true entries" 
       and found.theirs.all(listed => entries.has(listed))
   }
 }
+
+// A power cut can leave a file with its full size, and zeros after its first block.
+test "a saved table whose end was lost isn't taken for an empty one" {
+  var saved = table_of(numbered_format(each(0..10)), 1000, numbered_range(0, 1)).to_bytes()
+  saved[4096..].fill(0)
+  expect Table.from_bytes(saved) fails Malformed {}
+}
+
+// Without the other side's copy to cancel it, a shared entry would be listed as only ours.
+test "a table with a hole in it is refused" {
+  var sent = table_of(numbered_format(1), 77, numbered_range(0, 20)).to_bytes()
+  sent[512..1024].fill(0)
+  expect Table.from_bytes(sent) fails Malformed {}
+}
