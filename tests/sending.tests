@@ -1,6 +1,7 @@
 import codec
 import iblt { Difference, Entry, Format, Malformed, Table }
-import ./helpers { in_order, numbered_format, numbered_range, table_of }
+import random
+import ./helpers { in_order, numbered, numbered_format, numbered_range, table_of }
 
 test "a table reads back as it was written" (entry_count: u8, seed: u8) {
   table = table_of(numbered_format(seed), 9, numbered_range(0, entry_count))
@@ -67,4 +68,49 @@ test "a table with a hole in it is refused" {
   var sent = table_of(numbered_format(1), 77, numbered_range(0, 20)).to_bytes()
   sent[512..1024].fill(0)
   expect Table.from_bytes(sent) fails Malformed {}
+}
+
+type Damage = zeros | repeated_byte | noise | older_version
+type FewCells = Int where 4 <= it <= 60
+type FewEntries = Int where 0 <= it <= 12
+
+// Both sides have the shared entries, and each has one of its own.
+test "whatever overwrites a run of a table's bytes, it's refused or nothing untrue is listed" (
+  damage: Damage,
+  shared_count: FewEntries,
+  cell_count: FewCells,
+  seed: u8,
+) {
+  format = numbered_format(seed)
+  ours = table_of(format, cell_count, numbered_range(0, shared_count + 1))
+  sent = table_of(format, cell_count, numbered_range(1, shared_count + 2)).to_bytes()
+  older = table_of(format, cell_count, numbered_range(2, shared_count + 5)).to_bytes()
+  real = Difference { ours: [numbered(0)], theirs: [numbered(shared_count + 1)] }
+
+  var rng = random.new(seed)
+  for _ in 0..20 {
+    from = rng.below(sent.size)
+    to = if rng.below(2) == 0 { sent.size } else { from + 1 + rng.below(sent.size - from) }
+    byte = u8(rng.below(256))
+    var damaged = copy sent
+    for at in from..to {
+      damaged[at] = match damage {
+        :zeros => 0
+        :repeated_byte => byte
+        :noise => u8(rng.below(256))
+        :older_version => older[at]
+      }
+    }
+
+    // The whole of the older table is a sound one.
+    if damaged == older { continue }
+    difference = ours.minus(Table.from_bytes(damaged)) catch _ { continue }
+    match difference.list() {
+      :complete(found) => expect found == real
+      :incomplete(found) => {
+        expect found.ours.all(listed => real.ours.has(listed))
+        expect found.theirs.all(listed => real.theirs.has(listed))
+      }
+    }
+  }
 }
