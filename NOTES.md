@@ -19,5 +19,6 @@
 - Listing leaves the table as it is, and gives its entries in no particular order.
 - An estimator counts n extra copies of one entry as n * n entries, so copies make it suggest a larger table than they need. Past 32,768 copies its counter wraps, and they count for less again.
 - A suggestion has room for a fifth more entries than the estimate, and 4 more.
-- Damage inside a cell isn't noticed when a table is read. It makes the listing incomplete.
+- An empty table is only read from the bytes that `to_bytes` writes for it, since a longer run of zeros means that its cells were wiped.
+- Damage to an estimator's counters isn't noticed. It makes the estimate wrong, and so the suggested size.
 - The same entries, format and size give the same bytes in every version, so that different versions can reconcile.

@@ -27,6 +27,9 @@ pub fn draw(hash: u64, number: u8) -> u64 {
 // Returns an entry's cells. Each is in a different quarter of the table, so they never coincide.
 pub fn cells_of(hash: u64, cell_count: CellCount) -> [Int; cells_per_entry] {
   claim 0 <= result[0] < result[1] < result[2] < result[3] < cell_count
+  claim every quarter, cell in result {
+    cell_count * quarter / 4 <= cell < cell_count * (quarter + 1) / 4
+  }
 
   [
     pick(draw(hash, 0), 0, cell_count / 4),

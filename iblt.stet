@@ -11,6 +11,7 @@ part estimator, listing, sizing, proofs/cells
 import bytes { Bytes }
 import ./hashing
 import ./packing
+import ./quarters { quarters_agree }
 import ./residue { Residue, reduced }
 
 pub type CellCount = hashing.CellCount
@@ -29,6 +30,9 @@ pub type Table {
   pub readonly cell_count: CellCount,
   words: List<Residue>,
 } where words.size == cell_count * format.words_per_cell()
+  // Each entry is in one cell of each quarter, so the quarters have the same totals. Bytes are
+  // tested against this as they're read, which catches most damage.
+  claim quarters_agree(@words, @cell_count, @format.words_per_cell())
 
 pub Table is Equal, Bytes
 
@@ -122,6 +126,14 @@ pub fn Table.minus(self, theirs: Table) -> Table fails Mismatch {
 
   words =
     List.filled_by(@words.size, at => residue.add(@words[at], residue.negate(theirs.words[at])))
+  proof quarters.combining_keeps_the_balance(
+    words,
+    @words,
+    theirs.words,
+    -1,
+    @cell_count,
+    @format.words_per_cell(),
+  )
   Table { format: @format, cell_count: @cell_count, words }
 }
 
@@ -129,10 +141,15 @@ pub fn Table.minus(self, theirs: Table) -> Table fails Mismatch {
 // 7 bytes of key and value.
 pub fn Table.to_bytes(self) -> List<u8> { bytes.encode(self) }
 
-// Reads what `to_bytes` wrote. This doesn't notice damage inside a cell, but `list` then can't
-// empty that cell, and reports an incomplete listing.
+// Reads what `to_bytes` wrote. It refuses cells that don't add up, as when some were overwritten,
+// but it can't tell if cells in the same quarter of the table have changed places.
 pub fn Table.from_bytes(encoded: [u8]) -> Table fails Malformed {
-  bytes.try_decode<Table>(encoded) else fail Malformed {}
+  table = bytes.try_decode<Table>(encoded) else fail Malformed {}
+
+  // Cells that were all wiped still add up. But a table that's really empty is written in fewer
+  // bytes, with one for each word.
+  if table.is_empty() and encoded != table.to_bytes() { fail Malformed {} }
+  table
 }
 
 fn Format.check(self, key: [u8], value: [u8]) fails BadEntry {
@@ -172,6 +189,8 @@ inline fn Table.add_copies(edit self, key: [u8], value: [u8], copies: Int) {
       word = residue.add(word, amount)
     }
   }
+
+  proof adding_keeps_the_balance(@words, old @words, @format, @cell_count, key, value, copies)
 }
 
 // The claims are written in terms of these definitions, which are never compiled.

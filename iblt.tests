@@ -74,24 +74,28 @@ test "tables that weren't set up alike can't be subtracted" {
   expect ours.minus(Table.new(small, 14)) fails :cell_count
 }
 
+// Returns a table of one entry and two cells in each quarter, which change places from this quarter
+// on. The quarters still add up, so another device could send it.
+fn misplaced_from(quarter: Int) -> Table {
+  var table = Table.new(small, 8)
+  table.add("key", "v")
+  width = small.words_per_cell()
+  for cell in 2 * quarter..8 by 2 {
+    for at in cell * width..(cell + 1) * width { table.words.swap(at, at + width) }
+  }
+
+  Table.from_bytes(table.to_bytes())
+}
+
 // Taking such an entry out leaves its negative in the other cells, and taking that out puts it
 // back.
 test "an entry that's missing from some of its cells is listed just once, as incomplete" {
-  var table = Table.new(small, 4)
-  table.add("key", "v")
-  table.words[each(1..4) * small.words_per_cell()..].fill(0)
-  expect table.list() == :incomplete(Difference { ours: [Entry { key: "key", value: "v" }] })
+  expect misplaced_from(each(1..4)).list()
+    == :incomplete(Difference { ours: [Entry { key: "key", value: "v" }] })
 }
 
 test "an entry that's in a cell where it doesn't belong isn't listed" {
-  var table = Table.new(small, 8)
-  table.add("key", "v")
-
-  // Each quarter has two cells, which change places.
-  width = small.words_per_cell()
-  table.words =
-    List.filled_by(8 * width, at => table.words[((at / width) ^ 1) * width + at % width])
-  expect table.list() == :incomplete(Difference {})
+  expect misplaced_from(0).list() == :incomplete(Difference {})
 }
 
 // The fields of a Table, without its limits.

@@ -112,3 +112,30 @@ internal proof fn shares_belong_to_one_entry(
 
   packing.words_belong_to_one_entry(words, key, value, hash, other_key, other_value, other_hash)
 }
+
+proof fn adding_keeps_the_balance(
+  after: [Residue],
+  before: [Residue],
+  format: Format,
+  cell_count: CellCount,
+  key: [u8],
+  value: [u8],
+  copies: Int,
+) {
+  spec width = format.words_per_cell()
+
+  require after.size == before.size == cell_count * width
+  require every at, word in after {
+    word == reduced(before[at] + copies * share(format, cell_count, key, value, at))
+  }
+
+  require quarters.is_balanced(before, cell_count, width)
+
+  claim quarters.is_balanced(after, cell_count, width)
+
+  hash = hashing.hash_entry(format.seed, key, value)
+  entry = range_list(0, width).map(column => Int(packing.word_at(column, key, value, hash)))
+  shares = range_list(0, after.size).map(at => share(format, cell_count, key, value, at))
+  quarters.one_entry_is_balanced(shares, entry, hash, cell_count)
+  quarters.combining_keeps_the_balance(after, before, shares, copies, cell_count, width)
+}

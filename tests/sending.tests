@@ -36,10 +36,9 @@ test "bytes that are cut short or run on are refused" {
   expect Table.from_bytes(sent + [0]) fails Malformed {}
 }
 
-test "a flipped bit is refused, or gives an incomplete listing of true entries" {
-  entries = numbered_range(0, 3)
+test "a flipped bit is refused, when the table is read or subtracted" {
   ours = Table.new(numbered_format(1), 12)
-  theirs = table_of(ours.format, 12, entries)
+  theirs = table_of(ours.format, 12, numbered_range(0, 3))
   sent = theirs.to_bytes()
   expect ours.minus(Table.from_bytes(sent)).list() is :complete(_)
   for bit in 0..sent.size * 8 {
@@ -49,10 +48,7 @@ test "a flipped bit is refused, or gives an incomplete listing of true entries" 
 
     // One bit only says whether the words are signed, and the table is the same either way.
     if received == theirs { continue }
-    difference = ours.minus(received) catch _ { continue }
-    expect difference.list() is :incomplete(found)
-      and found.ours.is_empty()
-      and found.theirs.all(listed => entries.has(listed))
+    expect ours.minus(received) fails :seed | :entry_size
   }
 }
 
