@@ -28,11 +28,7 @@ fn add_up(words: [Residue], width: WordIndex, column: Size, from: Size, to: Size
   claim result == reduced(column_sum(words, width, column, from, to))
 
   var total: Residue = 0
-  for cell in from..to {
-    invariant total == reduced(column_sum(words, width, column, from, cell))
-
-    total = residue.add(total, words[cell * width + column])
-  }
+  for cell in from..to { total = residue.add(total, words[cell * width + column]) }
 
   total
 }

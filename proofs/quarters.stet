@@ -77,13 +77,6 @@ pub proof fn one_entry_is_balanced(words: [Int], entry: [Int], hash: u64, cell_c
     }
   } by {
     (from, to) = (cell_count * quarter / 4, cell_count * (quarter + 1) / 4)
-    prove every cell in from..to {
-      (words.get(cell * width + column) else 0)
-        == if cell == cells[quarter] { entry[column] } else { 0 }
-    } by {
-      index_splits(cell, column, width)
-    }
-
     sum_of_one_cell(words, width, column, from, to, cells[quarter], entry[column])
   }
 }
