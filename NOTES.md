@@ -3,6 +3,10 @@
 ## Open questions about the spec
 - It fixes the width of values, but not of keys. Here a key has any size up to a maximum that the caller chooses.
 - It doesn't say what adding the same entry twice means. Here a table counts copies, and lists such an entry once, with its number of copies.
+- Should an estimate count such an entry once too? Here 1,000 extra copies of one entry get a suggestion of 1.6 million cells, where 24 would do. Capping each counter's share would mend that, but the estimate would no longer be an exact sum.
+- Should a table's bytes have a checksum? Here they don't, so cells that change places within a quarter aren't noticed. One would catch all accidental damage, but earlier versions couldn't read the new bytes.
+- Does it have to withstand records written by someone who knows the seed? Here it doesn't. In under a minute they can find two keys whose values can be swapped with no difference listed. A 128-bit hash would make that much harder, but would change the bytes and enlarge each cell.
+- Will keys be long now and then, but mostly short? Here every entry costs as much as the longest, so a million adds take 0.15 s if `max_key_size` is 16, 5 s if it's 4,096, and 2 minutes if it's 65,536.
 
 ## Rules that must always hold
 1. Adding an entry and then removing it leaves every cell exactly as it was.
