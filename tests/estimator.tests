@@ -1,13 +1,7 @@
 import codec
-import iblt { Entry, Estimator, Malformed, Table, TooDifferent }
+import iblt { Estimator, Malformed, Table, TooDifferent }
 import sha256
-import ./helpers { numbered_format, numbered_range, table_of }
-
-fn estimator_of(seed: Int, entries: [Entry]) -> Estimator {
-  var estimator = Estimator.new(u64(seed))
-  for entry in entries { estimator.add(entry.key, entry.value) }
-  estimator
-}
+import ./helpers { estimator_of, numbered_format, numbered_range, table_of }
 
 test "shared entries count for nothing, and a changed value counts twice" {
   var ours = estimator_of(1, numbered_range(0, 3000))

@@ -1,4 +1,4 @@
-import iblt { Difference, Entry, Format, Table }
+import iblt { Difference, Entry, Estimator, Format, Table }
 
 pub fn numbered_format(seed: Int) -> Format {
   Format { max_key_size: 8, value_size: 4, seed: u64(seed) }
@@ -17,6 +17,12 @@ pub fn table_of(format: Format, cell_count: Int, entries: [Entry]) -> Table {
   var table = Table.new(format, cell_count)
   for entry in entries { table.add(entry.key, entry.value) }
   table
+}
+
+pub fn estimator_of(seed: Int, entries: [Entry]) -> Estimator {
+  var estimator = Estimator.new(u64(seed))
+  for entry in entries { estimator.add(entry.key, entry.value) }
+  estimator
 }
 
 pub fn in_order(difference: Difference) -> Difference {
