@@ -4,7 +4,6 @@
 - It fixes the width of values, but not of keys. Here a key has any size up to a maximum that the caller chooses.
 - It doesn't say what adding the same entry twice means. Here a table counts copies, and lists such an entry once, with its number of copies.
 - Should an estimate count such an entry once too? Here 1,000 extra copies of one entry get a suggestion of 1.6 million cells, where 24 would do. Capping each counter's share would mend that, but the estimate would no longer be an exact sum.
-- Should a table's bytes have a checksum? Here they don't, so cells that change places within a quarter aren't noticed. One would catch all accidental damage, but earlier versions couldn't read the new bytes.
 - Does it have to withstand records written by someone who knows the seed? Here it doesn't. In under a minute they can find two keys whose values can be swapped with no difference listed. A 128-bit hash would make that much harder, but would change the bytes and enlarge each cell.
 - Will keys be long now and then, but mostly short? Here every entry costs as much as the longest, so a million adds take 0.15 s if `max_key_size` is 16, 5 s if it's 4,096, and 2 minutes if it's 65,536.
 
@@ -15,7 +14,9 @@
 4. A listing is called complete only when every cell has been emptied, so nothing is missing from it.
 5. An overloaded table gives me all that peeling can recover, and says that it's incomplete. It never makes up an entry, or puts one on the wrong side.
 6. A table of the suggested size nearly always lists the whole difference.
-7. Nothing that the other device sends can crash or hang my program.
+7. Nothing that the other device sends can crash or hang my program, even with a correct checksum.
+8. Bytes that were damaged on the way, or on disk, are refused.
+9. A table or an estimator reads back from its own bytes as it was.
 
 ## Other rules
 - Removing an entry that isn't there is allowed, and it's then listed as theirs.
@@ -23,6 +24,5 @@
 - Listing leaves the table as it is, and gives its entries in no particular order.
 - An estimator counts n extra copies of one entry as n * n entries, so copies make it suggest a larger table than they need. Past 32,768 copies its counter wraps, and they count for less again.
 - A suggestion has room for a fifth more entries than the estimate, and 4 more.
-- An empty table is only read from the bytes that `to_bytes` writes for it, since a longer run of zeros means that its cells were wiped.
-- Damage to an estimator's counters isn't noticed. It makes the estimate wrong, and so the suggested size.
-- The same entries, format and size give the same bytes in every version, so that different versions can reconcile.
+- An empty table is only read from the bytes that `to_bytes` writes for it, even if the checksum is right, since a longer run of zeros means that its cells were wiped.
+- The same entries, format and size give the same bytes in every version that has the checksum, so that different versions can reconcile.

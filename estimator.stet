@@ -99,12 +99,15 @@ pub fn Estimator.suggest_cells(self, theirs: Estimator, max_cells: CellCount) ->
   fail TooDifferent { estimate, max_cells }
 }
 
-// Writes the estimator, to send or to save. That takes about 2 KB at most.
-pub fn Estimator.to_bytes(self) -> List<u8> { bytes.encode(self) }
+// Writes the estimator with a checksum, to send or to save. That takes about 2 KB at most.
+pub fn Estimator.to_bytes(self) -> List<u8> { checksum.append(bytes.encode(self)) }
 
-// Reads what `to_bytes` wrote.
+// Reads what `to_bytes` wrote. It refuses bytes that were damaged.
 pub fn Estimator.from_bytes(encoded: [u8]) -> Estimator fails Malformed {
-  bytes.try_decode<Estimator>(encoded) else fail Malformed {}
+  claim if succeeds { checksum.is_right(encoded) }
+
+  contents = checksum.strip(encoded) else fail Malformed {}
+  bytes.try_decode<Estimator>(contents) else fail Malformed {}
 }
 
 // Returns the counter that an entry pulls, and 1 or the 16-bit form of -1.

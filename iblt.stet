@@ -9,6 +9,7 @@ must not panic
 part estimator, listing, sizing, proofs/cells
 
 import bytes { Bytes }
+import ./checksum
 import ./hashing
 import ./packing
 import ./quarters { quarters_agree }
@@ -32,7 +33,7 @@ pub type Table {
   words: List<Residue>,
 } where words.size == cell_count * format.words_per_cell()
   // Each entry is in one cell of each quarter, so the quarters have the same totals. Bytes are
-  // tested against this as they're read, which catches most damage.
+  // tested against this as they're read, since anyone can give them a correct checksum.
   claim quarters_agree(@words, @cell_count, @format.words_per_cell())
 
 pub Table is Equal, Bytes
@@ -138,17 +139,20 @@ pub fn Table.minus(self, theirs: Table) -> Table fails Mismatch {
   Table { format: @format, cell_count: @cell_count, words }
 }
 
-// Writes the table with its format, to send or to save. A cell takes 16 bytes, and 8 more for every
-// 7 bytes of key and value.
-pub fn Table.to_bytes(self) -> List<u8> { bytes.encode(self) }
+// Writes the table with its format and a checksum, to send or to save. A cell takes 16 bytes, and 8
+// more for every 7 bytes of key and value.
+pub fn Table.to_bytes(self) -> List<u8> { checksum.append(bytes.encode(self)) }
 
-// Reads what `to_bytes` wrote. It refuses cells that don't add up, as when some were overwritten,
-// but it can't tell if cells in the same quarter of the table have changed places.
+// Reads what `to_bytes` wrote. It refuses bytes that were damaged, and cells that don't add up even
+// if their checksum is right.
 pub fn Table.from_bytes(encoded: [u8]) -> Table fails Malformed {
-  table = bytes.try_decode<Table>(encoded) else fail Malformed {}
+  claim if succeeds { checksum.is_right(encoded) }
 
-  // Cells that were all wiped still add up. But a table that's really empty is written in fewer
-  // bytes, with one for each word.
+  contents = checksum.strip(encoded) else fail Malformed {}
+  table = bytes.try_decode<Table>(contents) else fail Malformed {}
+
+  // Cells that were all wiped before the checksum was computed still add up. But a table that's
+  // really empty is written in fewer bytes, with one for each word.
   if table.is_empty() and encoded != table.to_bytes() { fail Malformed {} }
   table
 }

@@ -101,9 +101,11 @@ test "an entry that's in a cell where it doesn't belong isn't listed" {
 // The fields of a Table, without its limits.
 data Forgery is Bytes { format: Format, cell_count: Int, words: List<Int> }
 
+fn Forgery.to_bytes(self) -> List<u8> { checksum.append(bytes.encode(self)) }
+
 test "a forged table is refused if its cells are too few, missing or out of range" {
   honest = Forgery { format: small, cell_count: 4, words: List.filled(16, 0) }
-  expect Table.from_bytes(bytes.encode(honest)) == Table.new(small, 4)
+  expect Table.from_bytes(honest.to_bytes()) == Table.new(small, 4)
   forgery = each(
     Forgery { ..honest, cell_count: 0, words: [] },
     Forgery { ..honest, cell_count: (1 << 32) - 1 },
@@ -112,7 +114,7 @@ test "a forged table is refused if its cells are too few, missing or out of rang
     Forgery { ..honest, words: List.filled(16, residue.modulus) },
   )
 
-  expect Table.from_bytes(bytes.encode(forgery)) fails Malformed {}
+  expect Table.from_bytes(forgery.to_bytes()) fails Malformed {}
 }
 
 test "counters that wrap give the same estimate" {

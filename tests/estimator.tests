@@ -1,7 +1,7 @@
 import codec
 import iblt { Estimator, Malformed, Table, TooDifferent }
 import sha256
-import ./helpers { estimator_of, numbered_format, numbered_range, table_of }
+import ./helpers { estimator_of, numbered_format, numbered_range, table_of, with_right_checksum }
 
 test "shared entries count for nothing, and a changed value counts twice" {
   var ours = estimator_of(1, numbered_range(0, 3000))
@@ -79,6 +79,7 @@ test "an estimator reads back as it was written, and not as a table" {
   sent = estimator.to_bytes()
   expect Estimator.from_bytes(sent) == estimator and sent.size < 2100
   expect Estimator.from_bytes(sent[..sent.size - 1]) fails Malformed {}
+  expect Estimator.from_bytes(with_right_checksum(sent[..sent.size - 1])) fails Malformed {}
   expect Table.from_bytes(sent) fails Malformed {}
   expect Estimator.from_bytes(Table.new(numbered_format(1), 4).to_bytes()) fails Malformed {}
 }
@@ -86,5 +87,5 @@ test "an estimator reads back as it was written, and not as a table" {
 // If this fails, devices with different versions of the package no longer understand each other.
 test "the bytes of an estimator stay the same from one version to the next" {
   expect codec.hex(sha256.sha256(estimator_of(7, numbered_range(0, 100)).to_bytes())[..8])
-    == "bbf7e77823355a6d"
+    == "8799f1f237a62d26"
 }

@@ -1,7 +1,9 @@
 import codec
 import iblt { Difference, Entry, Format, Malformed, Table }
 import random
-import ./helpers { in_order, numbered, numbered_format, numbered_range, table_of }
+import ./helpers {
+  in_order, numbered, numbered_format, numbered_range, table_of, with_right_checksum,
+}
 
 test "a table reads back as it was written" (entry_count: u8, seed: u8) {
   table = table_of(numbered_format(seed), 9, numbered_range(0, entry_count))
@@ -27,16 +29,33 @@ test "the bytes of a table stay the same from one version to the next" {
       "0000000000000000c3ade0d7455da208fefb06fbffffff1f",
       "0000000000000000c3ade0d7455da208fefb06fbffffff1f",
       "000000000000000000000000000000000000000000000000",
+      "aa7328b9b8d58f10",
     ].join("")
+}
+
+// The tests from here on correct the checksum of what they've changed, so that they reach the
+// checks behind it. This one shows that they do.
+test "a table is read with a checksum that someone else computed" {
+  table = table_of(numbered_format(1), 4, numbered_range(0, 2))
+  var sent = table.to_bytes()
+  sent[sent.size - 8..].fill(0)
+  expect Table.from_bytes(sent) fails Malformed {}
+  expect Table.from_bytes(with_right_checksum(sent)) == table
 }
 
 test "bytes that are cut short or run on are refused" {
   sent = table_of(numbered_format(1), 4, numbered_range(0, 2)).to_bytes()
   for size in 0..sent.size { expect Table.from_bytes(sent[..size]) fails Malformed {} }
   expect Table.from_bytes(sent + [0]) fails Malformed {}
+
+  for size in 8..sent.size {
+    expect Table.from_bytes(with_right_checksum(sent[..size])) fails Malformed {}
+  }
+
+  expect Table.from_bytes(with_right_checksum(sent + [0])) fails Malformed {}
 }
 
-test "a flipped bit is refused, when the table is read or subtracted" {
+test "a flipped bit with a right checksum is refused, when the table is read or subtracted" {
   ours = Table.new(numbered_format(1), 12)
   theirs = table_of(ours.format, 12, numbered_range(0, 3))
   sent = theirs.to_bytes()
@@ -44,9 +63,10 @@ test "a flipped bit is refused, when the table is read or subtracted" {
   for bit in 0..sent.size * 8 {
     var damaged = copy sent
     damaged[bit / 8] ^= 1 << (bit % 8)
-    received = Table.from_bytes(damaged) catch _ { continue }
+    received = Table.from_bytes(with_right_checksum(damaged)) catch _ { continue }
 
-    // One bit only says whether the words are signed, and the table is the same either way.
+    // The checksum's own bits have been put back. One other only says whether the words are signed,
+    // and the table is the same either way.
     if received == theirs { continue }
     expect ours.minus(received) fails :seed | :entry_size
   }
@@ -57,6 +77,7 @@ test "a saved table whose end was lost isn't taken for an empty one" {
   var saved = table_of(numbered_format(each(0..10)), 1000, numbered_range(0, 1)).to_bytes()
   saved[4096..].fill(0)
   expect Table.from_bytes(saved) fails Malformed {}
+  expect Table.from_bytes(with_right_checksum(saved)) fails Malformed {}
 }
 
 // Without the other side's copy to cancel it, a shared entry would be listed as only ours.
@@ -64,6 +85,7 @@ test "a table with a hole in it is refused" {
   var sent = table_of(numbered_format(1), 77, numbered_range(0, 20)).to_bytes()
   sent[512..1024].fill(0)
   expect Table.from_bytes(sent) fails Malformed {}
+  expect Table.from_bytes(with_right_checksum(sent)) fails Malformed {}
 }
 
 type Damage = zeros | repeated_byte | noise | older_version
@@ -99,8 +121,9 @@ test "whatever overwrites a run of a table's bytes, it's refused or nothing untr
     }
 
     // The whole of the older table is a sound one.
-    if damaged == older { continue }
-    difference = ours.minus(Table.from_bytes(damaged)) catch _ { continue }
+    forged = with_right_checksum(damaged)
+    if forged == older { continue }
+    difference = ours.minus(Table.from_bytes(forged)) catch _ { continue }
     match difference.list() {
       :complete(found) => expect found == real
       :incomplete(found) => {
