@@ -98,6 +98,13 @@ test "an entry that's in a cell where it doesn't belong isn't listed" {
   expect misplaced_from(0).list() == :incomplete(Difference {})
 }
 
+// A cell has room for a few more bytes than the format allows.
+test "a forged entry whose key is too long isn't listed" {
+  var table = Table.new(small, 8)
+  table.add_copies("123456789", "v", 1)
+  expect Table.from_bytes(table.to_bytes()).list() == :incomplete(Difference {})
+}
+
 // The fields of a Table, without its limits.
 data Forgery is Bytes { format: Format, cell_count: Int, words: List<Int> }
 
@@ -115,6 +122,23 @@ test "a forged table is refused if its cells are too few, missing or out of rang
   )
 
   expect Table.from_bytes(forgery.to_bytes()) fails Malformed {}
+}
+
+data EstimatorForgery is Bytes { seed: u64, counters: List<Int> }
+
+fn EstimatorForgery.to_bytes(self) -> List<u8> { checksum.append(bytes.encode(self)) }
+
+test "a forged estimator is refused if its counters are too few, too many or out of range" {
+  honest = EstimatorForgery { seed: 1, counters: List.filled(counter_count, 0) }
+  expect Estimator.from_bytes(honest.to_bytes()) == Estimator.new(1)
+  counters = each(
+    List.filled(counter_count - 1, 0),
+    List.filled(counter_count + 1, 0),
+    List.filled(counter_count, -1),
+    List.filled(counter_count, 1 << 16),
+  )
+
+  expect Estimator.from_bytes(EstimatorForgery { seed: 1, counters }.to_bytes()) fails Malformed {}
 }
 
 test "counters that wrap give the same estimate" {

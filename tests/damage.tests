@@ -1,8 +1,10 @@
-// Bytes that were damaged by accident, on the way or on disk.
+// Bytes that were damaged on the way or on disk, or changed by someone who corrected the checksum.
 
+import codec
 import iblt { Difference, Entry, Estimator, Malformed, Table }
 import random
-import ./helpers { estimator_of, numbered_format, table_of }
+import sha256
+import ./helpers { estimator_of, numbered_format, numbered_range, table_of, with_right_checksum }
 
 // Each record has its number as its key and as its value.
 fn records(from: Int, to: Int) -> List<Entry> {
@@ -60,6 +62,39 @@ test "every flipped bit in an estimator is refused" {
   }
 
   expect Estimator.from_bytes(sent).estimate(original) == 0
+}
+
+test "an empty table or estimator is read only from exactly its own bytes" {
+  (table, estimator) = (Table.new(numbered_format(1), 4), Estimator.new(1))
+  (table_bytes, estimator_bytes) = (table.to_bytes(), estimator.to_bytes())
+  expect Table.from_bytes(table_bytes) == table
+  expect Table.from_bytes(table_bytes[..table_bytes.size - 1]) fails Malformed {}
+  expect Table.from_bytes(table_bytes + [0]) fails Malformed {}
+  expect Table.from_bytes(estimator_bytes) fails Malformed {}
+
+  expect Estimator.from_bytes(estimator_bytes) == estimator
+  expect Estimator.from_bytes(estimator_bytes[..estimator_bytes.size - 1]) fails Malformed {}
+  expect Estimator.from_bytes(estimator_bytes + [0]) fails Malformed {}
+  expect Estimator.from_bytes(table_bytes) fails Malformed {}
+}
+
+// The digests are of what the last version without a checksum wrote.
+test "bytes from before there was a checksum are refused" {
+  old_table = their_table().to_bytes()[..9624]
+  expect codec.hex(sha256.sha256(old_table)[..8]) == "02e80485b5e6e138"
+  expect Table.from_bytes(old_table) fails Malformed {}
+
+  sent = estimator_of(7, numbered_range(0, 100)).to_bytes()
+  old_estimator = sent[..sent.size - 8]
+  expect codec.hex(sha256.sha256(old_estimator)[..8]) == "bbf7e77823355a6d"
+  expect Estimator.from_bytes(old_estimator) fails Malformed {}
+}
+
+test "a table with one count raised is refused, even if its checksum is right" {
+  var sent = their_table().to_bytes()
+  first_count = sent.size - 8 - 300 * 32
+  sent.store_le64(first_count, sent.load_le64(first_count) + 1)
+  expect Table.from_bytes(with_right_checksum(sent)) fails Malformed {}
 }
 
 type Damage =
@@ -128,4 +163,41 @@ test "whatever the damage, an estimator is read only from bytes that were writte
       }
     }
   }
+}
+
+// Stet's own damaged inputs stop at the checksum, so the next two tests go on behind it.
+test "a forged table with a right checksum is refused, or can be used like any other" (
+  record_count: u8,
+  cell_count: FewCells,
+  seed: u8,
+) {
+  ours = table_of(numbered_format(seed), cell_count, records(0, record_count))
+  var rng = random.new(seed)
+  for damage in Damage.all {
+    forged = forge(ours.to_bytes(), damage, edit rng)
+    theirs = Table.from_bytes(forged) catch _ { continue }
+    expect Table.from_bytes(theirs.to_bytes()) == theirs
+    difference = ours.minus(theirs) catch _ { theirs }
+    expect (difference.list() == :complete(Difference {})) == difference.is_empty()
+  }
+}
+
+test "a forged estimator with a right checksum is refused, or keeps to our limit" (
+  record_count: u8,
+  seed: u8,
+) {
+  ours = estimator_of(seed, records(0, record_count))
+  var rng = random.new(seed)
+  for damage in Damage.all {
+    forged = forge(ours.to_bytes(), damage, edit rng)
+    theirs = Estimator.from_bytes(forged) catch _ { continue }
+    expect Estimator.from_bytes(theirs.to_bytes()) == theirs
+    cells = ours.suggest_cells(theirs, 1000) catch _ { continue }
+    expect cells <= 1000
+  }
+}
+
+fn forge(sent: [u8], damage: Damage, edit rng: random.Rng) -> List<u8> {
+  (contents, checksum) = (sent[..sent.size - 8], sent[sent.size - 8..])
+  with_right_checksum(damaged(contents, their_table().to_bytes(), damage, edit rng) + checksum)
 }

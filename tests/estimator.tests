@@ -80,6 +80,7 @@ test "an estimator reads back as it was written, and not as a table" {
   expect Estimator.from_bytes(sent) == estimator and sent.size < 2100
   expect Estimator.from_bytes(sent[..sent.size - 1]) fails Malformed {}
   expect Estimator.from_bytes(with_right_checksum(sent[..sent.size - 1])) fails Malformed {}
+  expect Estimator.from_bytes(with_right_checksum(sent + [0])) fails Malformed {}
   expect Table.from_bytes(sent) fails Malformed {}
   expect Estimator.from_bytes(Table.new(numbered_format(1), 4).to_bytes()) fails Malformed {}
 }
