@@ -1,17 +1,11 @@
 // Bytes that were damaged on the way or on disk, or changed by someone who corrected the checksum.
 
 import codec
-import iblt { Difference, Entry, Estimator, Malformed, Table }
+import iblt { Difference, Estimator, Malformed, Table }
 import random
 import sha256
-import ./helpers { estimator_of, numbered_format, numbered_range, table_of, with_right_checksum }
-
-// Each record has its number as its key and as its value.
-fn records(from: Int, to: Int) -> List<Entry> {
-  List.filled_by(to - from, at => Entry {
-    key: copy u64(from + at).be_bytes(),
-    value: copy u32(from + at).be_bytes(),
-  })
+import ./helpers {
+  estimator_of, numbered_format, numbered_range, records, table_of, with_right_checksum,
 }
 
 fn their_table() -> Table { table_of(numbered_format(1), 300, records(1, 22)) }

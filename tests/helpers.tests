@@ -14,6 +14,14 @@ pub fn numbered_range(from: Int, to: Int) -> List<Entry> {
   List.filled_by(to - from, at => numbered(from + at))
 }
 
+// Each record has its number as its key and as its value.
+pub fn records(from: Int, to: Int) -> List<Entry> {
+  List.filled_by(to - from, at => Entry {
+    key: copy u64(from + at).be_bytes(),
+    value: copy u32(from + at).be_bytes(),
+  })
+}
+
 pub fn table_of(format: Format, cell_count: Int, entries: [Entry]) -> Table {
   var table = Table.new(format, cell_count)
   for entry in entries { table.add(entry.key, entry.value) }
