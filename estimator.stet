@@ -13,7 +13,10 @@ const counter_count = 1024
 // entries differ than the largest table could list.
 pub type Estimator { pub readonly seed: u64, counters: [u16; counter_count] }
 
-pub Estimator is Equal, Bytes
+pub Estimator is Equal
+
+// This is private, or a caller could write and read an estimator without its checksum.
+Estimator is Bytes
 
 // The difference needs more cells than the caller allowed.
 pub data TooDifferent { estimate: Size, max_cells: CellCount }

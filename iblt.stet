@@ -36,7 +36,10 @@ pub type Table {
   // tested against this as they're read, since anyone can give them a correct checksum.
   claim quarters_agree(@words, @cell_count, @format.words_per_cell())
 
-pub Table is Equal, Bytes
+pub Table is Equal
+
+// This is private, or a caller could write and read a table without its checksum.
+Table is Bytes
 
 // An entry that doesn't fit the table's format.
 pub data BadEntry {
@@ -139,8 +142,8 @@ pub fn Table.minus(self, theirs: Table) -> Table fails Mismatch {
   Table { format: @format, cell_count: @cell_count, words }
 }
 
-// Writes the table with its format and a checksum, to send or to save. A cell takes 16 bytes, and 8
-// more for every 7 bytes of key and value.
+// Writes the table with its format and a checksum, to send, to save or to put in a message. A cell
+// takes 16 bytes, and 8 more for every 7 bytes of key and value.
 pub fn Table.to_bytes(self) -> List<u8> { checksum.append(bytes.encode(self)) }
 
 // Reads what `to_bytes` wrote. It refuses bytes that were damaged, and cells that don't add up even
