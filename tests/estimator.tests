@@ -22,10 +22,12 @@ test "removing an entry undoes adding it" (key: List<u8>, value: List<u8>, entry
   expect estimator == before
 }
 
-test "copies of an entry count as the square of their number" {
+test "copies of an entry count as the square of their number, up to 32,768" {
+  (copies, estimate) =
+    each((5, 25), (1000, 1_000_000), (32_768, 32_768 * 32_768), (32_769, 32_767 * 32_767))
   var ours = Estimator.new(1)
-  for _ in 0..5 { ours.add("ash", "v1") }
-  expect ours.estimate(Estimator.new(1)) == 25
+  for _ in 0..copies { ours.add("ash", "v1") }
+  expect ours.estimate(Estimator.new(1)) == estimate
 }
 
 test "copies are forgotten when their number wraps a counter, but the table still has room" {
