@@ -10,9 +10,11 @@ None.
 4. A listing is called complete only when every cell has been emptied, so nothing is missing from it.
 5. An overloaded table gives me all that peeling can recover, and says that it's incomplete. It never makes up an entry, or puts one on the wrong side.
 6. A table of the suggested size nearly always lists the whole difference.
-7. Nothing that the other device sends can crash or hang my program, even with a correct checksum.
+7. Nothing that the other device sends or asks for can crash or hang my program, even with a correct checksum.
 8. Bytes that were damaged on the way, or on disk, are refused.
-9. A table or an estimator reads back from its own bytes as it was.
+9. A table, an estimator or an extension reads back from its own bytes as it was.
+10. A table that was shrunk or extended is exactly the table that the same records would make at that size.
+11. An extension joins only to exactly the table that it extends, but for a chance of about one in 2^60. A refusal changes nothing.
 
 ## Other rules
 - Removing an entry that isn't there is allowed, and it's then listed as theirs.
@@ -20,4 +22,7 @@ None.
 - Listing leaves the table as it is, and gives its entries in no particular order.
 - A suggestion has room for a fifth more entries than the estimate, and 4 more.
 - An empty table is only read from the bytes that `to_bytes` writes for it, even if the checksum is right, since a longer run of zeros means that its cells were wiped.
-- The same entries, format and size give the same bytes in every version that has the checksum, so that different versions can reconcile.
+- The same entries, format and sizes give the same bytes in every version that has the checksum, for an extension too, so that different versions can reconcile.
+- Any number may be asked for as a size. Every size has at least 0 cells, or a negative number of them, so those get the smallest.
+- Joining gives a new table, and leaves the smaller one as it is. It checks the seed, the entry size, the number of cells and then the contents, and reports the first that differs.
+- An extension whose cells were changed or wiped is malformed even if its checksum is right, as a table is.
