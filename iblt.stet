@@ -6,7 +6,7 @@ pub module
 // Tables and estimators come from another device, which may be faulty or hostile.
 must not panic
 
-part estimator, listing, sizing, proofs/cells
+part estimator, listing, shrinking, sizing, proofs/cells
 
 import bytes { Bytes }
 import ./checksum

@@ -46,3 +46,16 @@ pub fn in_order(difference: Difference) -> Difference {
     theirs: difference.theirs.sorted_by(entry => (entry.key, entry.value)),
   }
 }
+
+// There are only a few records, so that steps often name the same one.
+pub data Step { is_removal: Bool, number: Int where 0 <= it < 40 }
+
+pub fn table_after(format: Format, cell_count: Int, steps: [Step]) -> Table {
+  var table = Table.new(format, cell_count)
+  for step in steps {
+    Entry { key, value, .. } = numbered(step.number)
+    if step.is_removal { table.remove(key, value) } else { table.add(key, value) }
+  }
+
+  table
+}

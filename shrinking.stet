@@ -1,0 +1,42 @@
+// Gives smaller copies of a table, so that a device can keep a large one and send only as much as
+// the difference needs. The other device may have chosen any of the numbers here.
+
+part of iblt
+
+// A number of cells that a table can't shrink to.
+pub data CantShrink { cell_count: CellCount, requested: Int }
+
+CantShrink is Shown {
+  fn text(self) -> Text {
+    "a table of {@cell_count} cells can't shrink to {@requested}, "
+      + "only to its own size or a positive multiple of 4 that divides it"
+  }
+}
+
+// Whether this is the table's own size, or a positive multiple of 4 that divides it.
+pub fn Table.can_shrink_to(self, cell_count: Int) -> Bool {
+  cell_count == @cell_count or splits_evenly(cell_count, @cell_count)
+}
+
+// Returns the table that the same additions and removals would have made at this size. It takes
+// time in proportion to this table's cells.
+pub fn Table.shrunk_to(self, cell_count: Int) -> Table fails CantShrink {
+  if not @can_shrink_to(cell_count) {
+    fail CantShrink { cell_count: @cell_count, requested: cell_count }
+  }
+
+  @folded(cell_count)
+}
+
+fn Table.folded(self, cell_count: CellCount) -> Table {
+  require @can_shrink_to(cell_count)
+
+  words = quarters.fold(@words, cell_count, @cell_count / cell_count, @format.words_per_cell())
+  Table { format: @format, cell_count, words }
+}
+
+// Whether each cell of the smaller table stands for equally many of the larger one's, which are all
+// in the same quarter.
+fn splits_evenly(smaller: Int, larger: Int) -> Bool {
+  smaller > 0 and smaller % hashing.cells_per_entry == 0 and larger % smaller == 0
+}
