@@ -28,6 +28,28 @@ pub fn Table.shrunk_to(self, cell_count: Int) -> Table fails CantShrink {
   @folded(cell_count)
 }
 
+// Returns the smallest size that the table can shrink to with at least this many cells, such as an
+// estimator's suggestion. It's none if the table itself has fewer.
+pub fn Table.size_for(self, min_cells: Int) -> CellCount? {
+  for size in max(min_cells, hashing.cells_per_entry)..=@cell_count {
+    if @can_shrink_to(size) { return size }
+  }
+
+  none
+}
+
+// Returns the size to try when a listing was incomplete, which is the smallest larger multiple of
+// `tried` that the table can shrink to. It's none if there isn't one, or if the table can't shrink
+// to `tried`.
+pub fn Table.size_after(self, tried: Int) -> CellCount? {
+  if not @can_shrink_to(tried) { return none }
+  for factor in 2..=@cell_count / tried {
+    if @can_shrink_to(factor * tried) { return factor * tried }
+  }
+
+  none
+}
+
 fn Table.folded(self, cell_count: CellCount) -> Table {
   require @can_shrink_to(cell_count)
 

@@ -1,5 +1,5 @@
-import iblt { CantShrink, Difference, Entry, Format, Table }
-import ./helpers { Step, numbered_format, records, table_after, table_of }
+import iblt { CantShrink, Difference, Entry, Estimator, Format, Table }
+import ./helpers { Step, in_order, numbered_format, records, table_after, table_of }
 
 const format = numbered_format(1)
 const sizes_of_240 = [4, 8, 12, 16, 20, 24, 40, 48, 60, 80, 120, 240]
@@ -52,4 +52,56 @@ test "a shrunk difference is the difference of tables that were made at that siz
   (small, large) = (4 * quarter_size, 4 * quarter_size * factor)
   expect table_after(wide, large, ours).minus(table_after(wide, large, theirs)).shrunk_to(small)
     == table_after(wide, small, ours).minus(table_after(wide, small, theirs))
+}
+
+test "the size for a number of cells is the smallest that has at least that many" {
+  kept = Table.new(format, 240)
+  expect kept.size_for(0) == 4 and kept.size_for(24) == 24 and kept.size_for(25) == 40
+  expect kept.size_for(121) == 240 and kept.size_for(241) is none
+  expect kept.size_for(Int.min_value()) == 4 and kept.size_for(Int.max_value()) is none
+}
+
+test "the next size is the smallest larger multiple of the one that was tried" {
+  kept = Table.new(format, 240)
+  expect kept.size_after(4) == 8 and kept.size_after(16) == 48 and kept.size_after(48) == 240
+  expect kept.size_after(each(240, 30, 0, -4, Int.min_value(), Int.max_value())) is none
+}
+
+test "both choices agree with a plain list of sizes, for every small table" {
+  for cell_count in 4..=130 {
+    kept = Table.new(format, cell_count)
+    sizes = List
+      .filled_by(cell_count, at => at + 1)
+      .filter(size => size == cell_count or (size % 4 == 0 and cell_count % size == 0))
+    for asked in -5..140 {
+      expect kept.size_for(asked) == sizes.filter(size => size >= asked).min()
+      expect kept.size_after(asked)
+        == sizes.filter(size => sizes.has(asked) and size > asked and size % asked == 0).min()
+    }
+  }
+}
+
+// Returns a table and an estimator of a million records, as a device would keep them.
+fn million_from(first: Int, cell_count: Int) -> (Table, Estimator) {
+  var table = Table.new(format, cell_count), estimator = Estimator.new(format.seed)
+  for number in first..first + 1_000_000 {
+    (key, value) = (u64(number).be_bytes(), u32(number).be_bytes())
+    table.add(key, value)
+    estimator.add(key, value)
+  }
+
+  (table, estimator)
+}
+
+test "devices that keep tables of different sizes find ten differences in a million records" {
+  set_time_limit(120s)
+  (ours, our_estimator) = million_from(0, 4480)
+  (theirs, their_estimator) = million_from(5, 221_760)
+  expect their_estimator.suggest_cells(our_estimator, theirs.cell_count) == 97
+  expect theirs.size_for(97) == 112
+
+  sent = theirs.shrunk_to(112).to_bytes()
+  expect sent.size == 3615
+  expect ours.shrunk_to(112).minus(Table.from_bytes(sent)).list() is :complete(found)
+    and in_order(found) == Difference { ours: records(0, 5), theirs: records(1_000_000, 1_000_005) }
 }
