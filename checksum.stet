@@ -31,6 +31,6 @@ pub spec fn is_right(encoded: [u8]) -> Bool {
 
 // This isn't a CRC, because that's linear, and so is weaker against some kinds of damage than
 // others, such as blocks that are exchanged at certain distances.
-fn checksum_of(contents: [u8]) -> [u8; checksum_size] {
+pub fn checksum_of(contents: [u8]) -> [u8; checksum_size] {
   siphash.siphash13([0; 16], 0, contents).le_bytes()
 }

@@ -6,7 +6,7 @@ pub module
 // Tables and estimators come from another device, which may be faulty or hostile.
 must not panic
 
-part estimator, listing, shrinking, sizing, proofs/cells
+part estimator, extension, listing, shrinking, sizing, proofs/cells
 
 import bytes { Bytes }
 import ./checksum
@@ -125,9 +125,7 @@ pub fn Table.minus(self, theirs: Table) -> Table fails Mismatch {
       and every at, word in result.words { word == reduced(@words[at] - theirs.words[at]) }
   }
 
-  if @format.seed != theirs.format.seed { fail :seed }
-  if @format != theirs.format { fail :entry_size }
-  if @cell_count != theirs.cell_count { fail :cell_count }
+  @check_is_like(theirs.format, theirs.cell_count)
 
   words =
     List.filled_by(@words.size, at => residue.add(@words[at], residue.negate(theirs.words[at])))
@@ -158,6 +156,12 @@ pub fn Table.from_bytes(encoded: [u8]) -> Table fails Malformed {
   // really empty is written in fewer bytes, with one for each word.
   if table.is_empty() and encoded != table.to_bytes() { fail Malformed {} }
   table
+}
+
+fn Table.check_is_like(self, format: Format, cell_count: CellCount) fails Mismatch {
+  if @format.seed != format.seed { fail :seed }
+  if @format != format { fail :entry_size }
+  if @cell_count != cell_count { fail :cell_count }
 }
 
 fn Format.check(self, key: [u8], value: [u8]) fails BadEntry {

@@ -1,0 +1,67 @@
+// Turns a copy that was too small into a larger one, without sending its cells again.
+
+part of iblt
+
+// The cells that a table's copy of `to` cells has beyond its copy of `from` cells.
+pub type Extension {
+  pub readonly format: Format,
+  pub readonly from: CellCount,
+  pub readonly to: CellCount,
+  // Of the smaller copy. Joined to any other table, the cells would give nonsense that adds up.
+  fingerprint: [u8; 8],
+  words: List<Residue>,
+}
+  where from < to
+    and splits_evenly(from, to)
+    and words.size == (to - from) * format.words_per_cell()
+
+pub Extension is Equal
+
+// Two numbers of cells that a table has no extension between.
+pub data CantExtend { cell_count: CellCount, from: Int, to: Int }
+
+CantExtend is Shown {
+  fn text(self) -> Text {
+    "a table of {@cell_count} cells has no extension from {@from} to {@to}, "
+      + "which have to be sizes that it can shrink to, the second a larger multiple of the first"
+  }
+}
+
+// A table that's set up like the one that an extension was made for, but holds other entries. The
+// records have probably changed since it was sent, so ask for a whole table.
+pub data OtherContents {}
+
+OtherContents is Shown {
+  fn text(self) -> Text { "the extension was made for a table with other contents" }
+}
+
+// Returns what turns this table's copy of `from` cells into its copy of `to` cells. It has to be
+// able to shrink to both, and `to` has to be a larger multiple of `from`.
+pub fn Table.extension(self, from: Int, to: Int) -> Extension fails CantExtend {
+  if not (@can_shrink_to(from) and @can_shrink_to(to) and from < to and to % from == 0) {
+    fail CantExtend { cell_count: @cell_count, from, to }
+  }
+
+  larger = @folded(to)
+  Extension {
+    format: @format,
+    from,
+    to,
+    fingerprint: larger.folded(from).fingerprint(),
+    words: quarters.extra_cells(larger.words, from, to / from, @format.words_per_cell()),
+  }
+}
+
+// Returns the larger copy, if this table is the smaller one that the extension was made for. So
+// join it to the table that you received, and not to what `minus` made of that.
+pub fn Table.joined(self, extension: Extension) -> Table fails Mismatch | OtherContents {
+  @check_is_like(extension.format, extension.from)
+  if @fingerprint() != extension.fingerprint { fail OtherContents {} }
+
+  factor = extension.to / extension.from
+  words = quarters.unfold(@words, extension.words, @cell_count, factor, @format.words_per_cell())
+  Table { format: @format, cell_count: extension.to, words }
+}
+
+// This is the checksum that the table's bytes end with, so it's the same in every version.
+fn Table.fingerprint(self) -> [u8; 8] { checksum.checksum_of(bytes.encode(self)) }
