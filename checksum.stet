@@ -1,5 +1,5 @@
-// The checksum at the end of a table's or an estimator's bytes. It only reveals accidents, since
-// anyone can compute it. Two devices have to agree on it, so it can never change.
+// The checksum at the end of the bytes of a table, an estimator or an extension. It only reveals
+// accidents, since anyone can compute it. Two devices have to agree on it, so it can never change.
 
 import siphash
 

@@ -9,13 +9,20 @@ pub type Extension {
   pub readonly to: CellCount,
   // Of the smaller copy. Joined to any other table, the cells would give nonsense that adds up.
   fingerprint: [u8; 8],
+  total: Residue,
   words: List<Residue>,
 }
   where from < to
     and splits_evenly(from, to)
     and words.size == (to - from) * format.words_per_cell()
+  // Whatever these cells hold, the joined table's quarters agree, so that can't show that they were
+  // changed or wiped. Bytes are tested against this instead, even if their checksum is right.
+  claim @total == weighted_total(@words)
 
 pub Extension is Equal
+
+// This is private, or a caller could write and read an extension without its checksum.
+Extension is Bytes
 
 // Two numbers of cells that a table has no extension between.
 pub data CantExtend { cell_count: CellCount, from: Int, to: Int }
@@ -43,12 +50,14 @@ pub fn Table.extension(self, from: Int, to: Int) -> Extension fails CantExtend {
   }
 
   larger = @folded(to)
+  words = quarters.extra_cells(larger.words, from, to / from, @format.words_per_cell())
   Extension {
     format: @format,
     from,
     to,
     fingerprint: larger.folded(from).fingerprint(),
-    words: quarters.extra_cells(larger.words, from, to / from, @format.words_per_cell()),
+    total: weighted_total(words),
+    words,
   }
 }
 
@@ -63,5 +72,26 @@ pub fn Table.joined(self, extension: Extension) -> Table fails Mismatch | OtherC
   Table { format: @format, cell_count: extension.to, words }
 }
 
+// Writes the extension with a checksum. That takes what its `to - from` cells take in a table, and
+// less than 100 bytes more.
+pub fn Extension.to_bytes(self) -> List<u8> { checksum.append(bytes.encode(self)) }
+
+// Reads what `to_bytes` wrote. It refuses bytes that were damaged, and cells that don't add up even
+// if their checksum is right.
+pub fn Extension.from_bytes(encoded: [u8]) -> Extension fails Malformed {
+  claim if succeeds { checksum.is_right(encoded) }
+
+  contents = checksum.strip(encoded) else fail Malformed {}
+  bytes.try_decode<Extension>(contents) else fail Malformed {}
+}
+
 // This is the checksum that the table's bytes end with, so it's the same in every version.
 fn Table.fingerprint(self) -> [u8; 8] { checksum.checksum_of(bytes.encode(self)) }
+
+// Weighs each word by a different power of 37, so that words which change places show too. That's
+// the smallest number whose powers reach every residue but 0.
+fn weighted_total(words: [Residue]) -> Residue {
+  var total: Residue = 0
+  for word in words { total = residue.add(residue.multiply(total, 37), word) }
+  total
+}

@@ -1,13 +1,14 @@
 #!/bin/sh
-# A caller can only write and read a table or an estimator by to_bytes and from_bytes, since any
-# other way would leave out the checksum. Each of these programs tries to, and mustn't compile.
+# A caller can only write and read a table, an estimator or an extension by to_bytes and from_bytes,
+# since any other way would leave out the checksum. Each of these programs tries to, and mustn't
+# compile.
 
 mkdir -p tmp
 program=tmp/misuse.stet
 trap 'rm -f "$program"' EXIT
 status=0
 
-for type in iblt.Table iblt.Estimator; do
+for type in iblt.Table iblt.Estimator iblt.Extension; do
   for misuse in \
     "pub data Message is bytes.Bytes { held: $type }" \
     "pub data Message is json.Json { held: $type }" \

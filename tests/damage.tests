@@ -1,7 +1,7 @@
 // Bytes that were damaged on the way or on disk, or changed by someone who corrected the checksum.
 
 import codec
-import iblt { Difference, Estimator, Malformed, Table }
+import iblt { Difference, Estimator, Extension, Malformed, Table }
 import random
 import sha256
 import ./helpers {
@@ -194,4 +194,75 @@ test "a forged estimator with a right checksum is refused, or keeps to our limit
 fn forge(sent: [u8], damage: Damage, edit rng: random.Rng) -> List<u8> {
   (contents, checksum) = (sent[..sent.size - 8], sent[sent.size - 8..])
   with_right_checksum(damaged(contents, their_table().to_bytes(), damage, edit rng) + checksum)
+}
+
+fn their_kept_table() -> Table { table_of(numbered_format(1), 240, records(20, 120)) }
+
+test "an extension is refused with any bit flipped, or if it's cut short or runs on" {
+  var sent = their_kept_table().extension(24, 48).to_bytes()
+  for bit in 0..sent.size * 8 {
+    sent[bit / 8] ^= 1 << (bit % 8)
+    expect Extension.from_bytes(sent) fails Malformed {}
+    sent[bit / 8] ^= 1 << (bit % 8)
+  }
+
+  for size in 0..sent.size { expect Extension.from_bytes(sent[..size]) fails Malformed {} }
+  expect Extension.from_bytes(sent + [0]) fails Malformed {}
+  expect Extension.from_bytes(with_right_checksum(sent + [0])) fails Malformed {}
+}
+
+test "an extension isn't read as a table or an estimator, nor either of those as an extension" {
+  kept = each(their_kept_table(), Table.new(numbered_format(1), 48))
+  sent = kept.extension(24, 48).to_bytes()
+  expect Table.from_bytes(sent) fails Malformed {}
+  expect Estimator.from_bytes(sent) fails Malformed {}
+  expect Extension.from_bytes(kept.shrunk_to(24).to_bytes()) fails Malformed {}
+  expect Extension.from_bytes(estimator_of(1, records(20, 120)).to_bytes()) fails Malformed {}
+}
+
+test "whatever the damage, an extension is read only from bytes that were written for it" (
+  record_count: u8,
+  seed: u8,
+) {
+  format = numbered_format(seed)
+  sent = table_of(format, 48, records(0, record_count)).extension(12, 48).to_bytes()
+  older = table_of(format, 48, records(0, Int(record_count) + 1)).extension(12, 48).to_bytes()
+  var rng = random.new(seed)
+  for damage in Damage.all {
+    for _ in 0..5 {
+      received = damaged(sent, older, damage, edit rng)
+      if received != sent and received != older {
+        expect Extension.from_bytes(received) fails Malformed {}
+      }
+    }
+  }
+}
+
+// Returns none if the bytes are refused, when they're read or when they're joined.
+fn join_forgery(smaller: Table, forged: [u8]) -> Table? {
+  smaller.joined(Extension.from_bytes(forged)) catch _ { none }
+}
+
+test "a flipped bit in an extension never gives a wrong table, even if the checksum is right" {
+  kept = their_kept_table()
+  (smaller, larger) = (kept.shrunk_to(24), kept.shrunk_to(48))
+  var sent = kept.extension(24, 48).to_bytes()
+  expect join_forgery(smaller, with_right_checksum(sent)) == larger
+  for bit in 0..sent.size * 8 {
+    sent[bit / 8] ^= 1 << (bit % 8)
+    if join_forgery(smaller, with_right_checksum(sent)) is some(joined) { expect joined == larger }
+    sent[bit / 8] ^= 1 << (bit % 8)
+  }
+}
+
+test "a damaged run in an extension never gives a wrong table, even if the checksum is right" (
+  record_count: u8,
+  seed: u8,
+) {
+  kept = table_of(numbered_format(seed), 48, records(0, record_count))
+  var rng = random.new(seed)
+  for damage in Damage.all {
+    forged = forge(kept.extension(12, 48).to_bytes(), damage, edit rng)
+    if join_forgery(kept.shrunk_to(12), forged) is some(joined) { expect joined == kept }
+  }
 }
