@@ -1,74 +1,116 @@
-// A laptop and a phone each hold about a million records, and find the few that differ by sending
-// a few kilobytes.
+// A laptop and a phone each hold about a million records. Each keeps one table and one estimator up
+// to date, and they sync from those alone, by sending a few kilobytes.
 
-import iblt { Entry, Estimator, Format, Table }
+import iblt { Difference, Entry, Estimator, Extension, Format, Table }
+
+// This size has many divisors, so there's always a copy that's about as small as a sync needs.
+const kept_cells = 221_760
 
 // Each record has a name, and a version that goes up when it's edited.
-type Device { versions: Map<Text, u32> }
+type Device { versions: Map<Text, u32>, table: Table, estimator: Estimator }
 
-data UnexpectedFormat {}
+// Even the kept tables can't list the difference, so it's time to send the records themselves.
+data TooFarApart {}
 
-fn Device.estimator(self, seed: u64) -> Estimator {
-  var estimator = Estimator.new(seed)
-  for name, version in @versions { estimator.add(name, version.be_bytes()) }
-  estimator
+fn Device.new(seed: u64) -> Device {
+  format = Format { max_key_size: 16, value_size: 4, seed }
+  Device { versions: Map(), table: Table.new(format, kept_cells), estimator: Estimator.new(seed) }
 }
 
-fn Device.table(self, format: Format, cell_count: iblt.CellCount) -> Table {
-  var table = Table.new(format, cell_count)
-  for name, version in @versions { table.add(name, version.be_bytes()) }
-  table
+// Every change goes through here, so the table and the estimator always match the records.
+fn Device.save(edit self, name: Str, version: u32) {
+  @table.add(name, version.be_bytes())
+  @estimator.add(name, version.be_bytes())
+  if @versions.get(name) is some(replaced) {
+    @table.remove(name, replaced.be_bytes())
+    @estimator.remove(name, replaced.be_bytes())
+  }
+
+  @versions[name] = version
 }
 
-// Subtracts another device's table from one of our own. The formats are compared first, or a few
-// bytes of narrow cells could make us allocate as many wide ones.
-fn Device.minus(self, format: Format, theirs: Table) -> Table {
-  if theirs.format != format { fail UnexpectedFormat {} }
-  @table(format, theirs.cell_count).minus(theirs)
+// Subtracts another device's table from our copy of that size. That's never larger than the table
+// we keep, whatever was sent.
+fn Device.minus(self, theirs: Table) -> Table { @table.shrunk_to(theirs.cell_count).minus(theirs) }
+
+// Saves the records that are new to this device, or newer than its own.
+fn Device.catch_up(edit self, entries: [Entry]) {
+  for entry in entries {
+    (name, version) = (entry.key.utf8_lossy(), entry.value.load_be32(0))
+    if @versions.get(name) is some(own) and own >= version { continue }
+    @save(name, version)
+  }
+}
+
+// The laptop sends its estimator.
+fn send_request(laptop: Device) -> List<u8> {
+  request = laptop.estimator.to_bytes()
+  Console.print("the laptop sends an estimator of {request.size} bytes")
+  request
+}
+
+// The phone replies with a copy of its table that should be large enough.
+fn send_reply(phone: Device, request: [u8]) -> List<u8> {
+  suggested = phone.estimator.suggest_cells(Estimator.from_bytes(request), kept_cells)
+  cell_count = phone.table.size_for(suggested) else fail TooFarApart {}
+  reply = phone.table.shrunk_to(cell_count).to_bytes()
+  Console.print("the phone sends a table of {cell_count} cells in {reply.size} bytes")
+  reply
+}
+
+// The laptop lists the difference, and asks for more cells for as long as that's incomplete.
+fn find_difference(laptop: Device, phone: Device, reply: [u8]) -> Difference {
+  var received = Table.from_bytes(reply)
+  loop {
+    if laptop.minus(received).list() is :complete(difference) { return difference }
+
+    next = laptop.table.size_after(received.cell_count) else fail TooFarApart {}
+    more = phone.table.extension(received.cell_count, next).to_bytes()
+    Console.print("that's too small, so the phone extends it to {next} cells in {more.size} bytes")
+    received = received.joined(Extension.from_bytes(more)) catch iblt.OtherContents(_) {
+      whole = phone.table.shrunk_to(next).to_bytes()
+      Console.print("the phone's records have changed, so it sends all {next} cells instead")
+      Table.from_bytes(whole)
+    }
+  }
 }
 
 fn print_entries(side: Str, entries: [Entry]) {
-  for entry in entries.sorted_by(entry => entry.key) {
+  shown = 3
+  for entry in entries.sorted_by(entry => entry.key).first_items(shown) {
     Console.print(
       "only the {side} has {entry.key.utf8_lossy()}, version {entry.value.load_be32(0)}"
     )
   }
+
+  if entries.size > shown { Console.print("and {entries.size - shown} more") }
 }
 
-fn compare(laptop: Device, phone: Device, seed: u64) {
-  format = Format { max_key_size: 16, value_size: 4, seed }
-
-  // The laptop sends its estimator, which has the seed.
-  request = laptop.estimator(seed).to_bytes()
-  Console.print("the laptop sends an estimator of {request.size} bytes")
-
-  // The phone replies with a table that's large enough.
-  received = Estimator.from_bytes(request)
-  cell_count = phone.estimator(received.seed).suggest_cells(received, 1_000_000)
-  reply = phone.table(Format { ..format, seed: received.seed }, cell_count).to_bytes()
-  Console.print("the phone sends a table of {cell_count} cells in {reply.size} bytes")
-
-  // The laptop subtracts that from its own table of the same size.
-  match laptop.minus(format, Table.from_bytes(reply)).list() {
-    :complete(difference) => {
-      print_entries("laptop", difference.ours)
-      print_entries("phone", difference.theirs)
-    }
-    :incomplete(_) => Console.print("that was too small, so try a new seed and twice the cells")
-  }
+fn finish_sync(edit laptop: Device, edit phone: Device, reply: [u8]) {
+  difference = find_difference(laptop, phone, reply)
+  print_entries("laptop", difference.ours)
+  print_entries("phone", difference.theirs)
+  laptop.catch_up(difference.theirs)
+  phone.catch_up(difference.ours)
 }
 
-fn drifted_devices(record_count: Size) -> (Device, Device) {
-  var laptop = Device { versions: Map() }
-  for number in 0..record_count { laptop.versions["note-{number}"] = 1 }
+fn sync_twice(record_count: Size, seed: u64) -> (Device, Device) {
+  var laptop = Device.new(seed)
+  for number in 0..record_count { laptop.save("note-{number}", 1) }
   var phone = laptop
-  laptop.versions["shopping"] = 1
-  phone.versions["note-42"] = 2
-  _ = laptop.versions.swap_remove("note-7")
+
+  laptop.save("shopping", 1)
+  phone.save("note-42", 2)
+  phone.save("recipes", 1)
+  finish_sync(edit laptop, edit phone, send_reply(phone, send_request(laptop)))
+
+  // This time the laptop imports photos while it waits, so the reply turns out to be too small.
+  Console.print("")
+  phone.save("shopping", 2)
+  reply = send_reply(phone, send_request(laptop))
+  for number in 0..60 { laptop.save("photo-{number}", 1) }
+  finish_sync(edit laptop, edit phone, reply)
   (laptop, phone)
 }
 
-fn main() {
-  (laptop, phone) = drifted_devices(1_000_000)
-  compare(laptop, phone, Random.bytes(8).load_le64(0))
-}
+fn main() { _ = sync_twice(1_000_000, Random.bytes(8).load_le64(0)) }

@@ -1,20 +1,54 @@
 import system { FakeStdout }
 
-test "the devices find the new, the deleted and the edited record" {
-  (laptop, phone) = drifted_devices(1000)
+test "the devices agree after two syncs, of which the second needs an extension" {
   var stdout = FakeStdout.new()
-  with Console = edit stdout { compare(laptop, phone, 1) }
-  expect stdout.out.utf8_lossy().lines()[2..] == [
+  with Console = edit stdout {
+    (laptop, phone) = sync_twice(1000, 1)
+    expect laptop == phone and laptop.versions.size == 1062
+    expect laptop.versions["note-42"] == 2 and laptop.versions["shopping"] == 2
+  }
+
+  expect stdout.out.utf8_lossy().lines() == [
+    "the laptop sends an estimator of 2066 bytes",
+    "the phone sends a table of 72 cells in 2911 bytes",
     "only the laptop has note-42, version 1",
     "only the laptop has shopping, version 1",
     "only the phone has note-42, version 2",
-    "only the phone has note-7, version 1",
+    "only the phone has recipes, version 1",
+    "",
+    "the laptop sends an estimator of 2066 bytes",
+    "the phone sends a table of 60 cells in 2431 bytes",
+    "that's too small, so the phone extends it to 120 cells in 2457 bytes",
+    "only the laptop has photo-0, version 1",
+    "only the laptop has photo-1, version 1",
+    "only the laptop has photo-10, version 1",
+    "and 58 more",
+    "only the phone has shopping, version 2",
   ]
 }
 
+test "a whole table is sent if the phone's records change before the retry" {
+  var laptop = Device.new(1), phone = Device.new(1)
+  reply = send_reply(phone, send_request(laptop))
+  for number in 0..60 { phone.save("photo-{number}", 1) }
+  for number in 0..61 { laptop.save("note-{number}", 1) }
+  finish_sync(edit laptop, edit phone, reply)
+  expect laptop == phone and laptop.versions.size == 121
+}
+
+test "a sync gives up if even the kept tables are too small" {
+  var laptop = Device.new(1)
+  phone = Device.new(1)
+  reply = send_reply(phone, send_request(laptop))
+  for number in 0..kept_cells { laptop.save("note-{number}", 1) }
+  expect find_difference(laptop, phone, reply) fails TooFarApart {}
+}
+
 // A table of as many cells in our format would take 2 TB.
-test "a table of another format is refused before one of ours is made to match it" {
+test "a table of another format or size is refused, and none of ours is made to match it" {
+  narrow = Format { max_key_size: 0, value_size: 0, seed: 1 }
   wide = Format { max_key_size: 16, value_size: 1 << 24, seed: 1 }
-  narrow = Table.new(Format { max_key_size: 0, value_size: 0, seed: 1 }, 100_000)
-  expect Device { versions: Map() }.minus(wide, narrow) fails UnexpectedFormat {}
+  device = Device { ..Device.new(1), table: Table.new(wide, 4) }
+  expect device.minus(Table.new(narrow, 100_000)) fails iblt.CantShrink { .. }
+  expect device.minus(Table.new(narrow, 4)) fails :entry_size
 }
