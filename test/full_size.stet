@@ -1,6 +1,6 @@
 // Uses the package at the spec's size of a million records, and with the widest entry it allows.
 
-import iblt { Difference, Estimator, Format, Table }
+import iblt { Difference, Estimator, Extension, Format, Table }
 
 const format = Format { max_key_size: 8, value_size: 8, seed: 1 }
 const million = 1_000_000
@@ -42,6 +42,40 @@ fn reconcile(shift: Int) {
   Console.print("{2 * shift} differences: {sent.size} bytes, {Clock.monotonic() - start}")
 }
 
+// Starts from the smallest copy of a kept table, and extends it until 100,000 differences list.
+fn extend_kept_tables() {
+  shift = 50_000
+  (ours, theirs) = (table_of(0, million, 221_760), table_of(shift, million + shift, 221_760))
+  start = Clock.monotonic()
+  var received = theirs.shrunk_to(4), sent_size = 0
+  while theirs.size_after(received.cell_count) is some(next) {
+    sent = theirs.extension(received.cell_count, next).to_bytes()
+    sent_size += sent.size
+    received = received.joined(Extension.from_bytes(sent))
+    if received != theirs.shrunk_to(next) { panic("an extended table is wrong") }
+  }
+
+  :complete(found) = ours.minus(received).list() else panic("the listing is incomplete")
+  if not is_range(found.ours, 0, shift) or not is_range(found.theirs, million, million + shift) {
+    panic("the listing is wrong")
+  }
+
+  Console.print("every extension of a kept table: {sent_size} bytes, {Clock.monotonic() - start}")
+}
+
+// The format's numbers are as long as they can be, which tests the limit on an extension's size.
+fn extend_widest_entry() {
+  width = 1 << 24
+  wide = Format { max_key_size: width, value_size: width, seed: u64.max_value() }
+  var table = Table.new(wide, 8)
+  table.add(List.filled(width, 0xff), List.filled(width, 0xa5))
+  sent = table.extension(4, 8).to_bytes()
+  if sent.size > 4 * (16 + 8 * (2 * width).ceil_div(7)) + 100 { panic("the extension is too long") }
+  if table.shrunk_to(4).joined(Extension.from_bytes(sent)) != table {
+    panic("the widest entry wasn't extended")
+  }
+}
+
 fn overload() {
   if table_of(0, million, 1000).list() != :incomplete(Difference {}) {
     panic("an overloaded table listed something")
@@ -66,4 +100,6 @@ fn main() {
   for shift in [0, 5, 500, 50_000, million] { reconcile(shift) }
   overload()
   list_widest_entry()
+  extend_kept_tables()
+  extend_widest_entry()
 }
