@@ -67,8 +67,9 @@ pub fn Table.joined(self, extension: Extension) -> Table fails Mismatch | OtherC
   @check_is_like(extension.format, extension.from)
   if @fingerprint() != extension.fingerprint { fail OtherContents {} }
 
-  factor = extension.to / extension.from
-  words = quarters.unfold(@words, extension.words, @cell_count, factor, @format.words_per_cell())
+  (factor, width) = (extension.to / extension.from, @format.words_per_cell())
+  words = quarters.unfold(@words, extension.words, @cell_count, factor, width)
+  proof quarters.folding_keeps_the_balance(@words, words, @cell_count, factor, width)
   Table { format: @format, cell_count: extension.to, words }
 }
 

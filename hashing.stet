@@ -46,3 +46,39 @@ fn pick(bits: u64, from: Size, to: Size) -> Size {
 
   from + Int(bits.mul_high(u64(to - from)))
 }
+
+// In a table whose quarters are `factor` times smaller, an entry's cells are divided by `factor`.
+// Shrinking a table relies on this, which wouldn't hold if `pick` took a remainder.
+pub proof fn cells_fall_in_groups(hash: u64, smaller: CellCount, larger: CellCount, factor: Int) {
+  require larger == smaller * factor, factor == 1 or smaller % 4 == 0
+  claim every quarter in 0..4 {
+    cells_of(hash, larger)[quarter] / factor == cells_of(hash, smaller)[quarter]
+  }
+
+  if factor != 1 {
+    size = smaller / 4
+    picks_scale(draw(hash, 0), 0, size, factor)
+    picks_scale(draw(hash, 1), size, 2 * size, factor)
+    picks_scale(draw(hash, 2), 2 * size, 3 * size, factor)
+    picks_scale(draw(hash, 3), 3 * size, 4 * size, factor)
+  }
+}
+
+proof fn picks_scale(bits: u64, from: Size, to: Size, factor: Int) {
+  require from < to, factor >= 1, to * factor < 1 << 32
+  claim pick(bits, from * factor, to * factor) / factor == pick(bits, from, to)
+
+  small = pick(bits, from, to) - from
+  large = pick(bits, from * factor, to * factor) - from * factor
+  scaled = Int(bits) * (to - from)
+  prove small == scaled / (1 << 64) and large == scaled * factor / (1 << 64)
+  rounding_down_scales(scaled, factor)
+  prove (from + small) * factor <= from * factor + large < (from + small + 1) * factor
+}
+
+proof fn rounding_down_scales(scaled: Int, factor: Int) {
+  require scaled >= 0, factor >= 1
+  claim scaled / (1 << 64) * factor
+    <= scaled * factor / (1 << 64)
+    < (scaled / (1 << 64) + 1) * factor
+}

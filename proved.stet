@@ -50,6 +50,59 @@ pub fn what_is_shared_cancels(
     == table_after(format, cell_count, ours).minus(table_after(format, cell_count, theirs))
 }
 
+pub fn a_copy_is_the_table_of_its_size(
+  format: Format,
+  kept_size: CellCount,
+  size: CellCount,
+  changes: [Change],
+) -> Bool {
+  proved require iblt.is_size_of(size, kept_size)
+  claim succeeds == all_fit(format, changes)
+  claim if succeeds { result }
+
+  var kept = Table.new(format, kept_size), made = Table.new(format, size)
+  proof iblt.empty_shrinks_to_empty(made, kept)
+  for done, change in changes {
+    invariant made.is_shrunk_from(kept) and made.cell_count == size and kept.format == format
+    invariant all_fit(format, changes[..done])
+
+    spec (made_before, kept_before) = (made, kept)
+    if change.is_removal {
+      kept.remove(change.key, change.value)
+      made.remove(change.key, change.value)
+    } else {
+      kept.add(change.key, change.value)
+      made.add(change.key, change.value)
+    }
+
+    proof iblt.changes_keep_a_copy(
+      made,
+      kept,
+      made_before,
+      kept_before,
+      change.key,
+      change.value,
+      if change.is_removal { -1 } else { 1 },
+    )
+  }
+
+  kept.shrunk_to(size) == made
+}
+
+pub fn a_copy_of_a_difference_is_the_difference_of_copies(
+  ours: Table,
+  theirs: Table,
+  size: Int,
+) -> Bool {
+  claim succeeds == (ours.is_like(theirs) and iblt.is_size_of(size, ours.cell_count))
+  claim if succeeds { result }
+
+  (our_copy, their_copy) = (ours.shrunk_to(size), theirs.shrunk_to(size))
+  (whole, of_copies) = (ours.minus(theirs), our_copy.minus(their_copy))
+  proof iblt.subtracting_keeps_a_copy(of_copies, whole, our_copy, ours, their_copy, theirs)
+  whole.shrunk_to(size) == of_copies
+}
+
 // An entry only cancels itself, even if another one has the same hash.
 pub fn entries_that_differ_never_cancel(
   before: Table,

@@ -1,7 +1,7 @@
 // Checks that a table's cells add up. Each entry is in one cell of each quarter of the table, so
 // all four quarters have the same totals, unless something else has written to them.
 
-part folding, proofs/quarters
+part folding, proofs/folding, proofs/quarters
 
 import ./hashing { CellCount }
 import ./packing { WordIndex }

@@ -1,0 +1,82 @@
+// The lemmas about a table's smaller copies, for the laws in proved.stet.
+
+part of iblt
+
+internal proof fn empty_shrinks_to_empty(small: Table, kept: Table) {
+  require small.format == kept.format, is_size_of(small.cell_count, kept.cell_count)
+  require small.is_empty(), kept.is_empty()
+  claim small.is_shrunk_from(kept)
+
+  quarters.zeros_fold_to_zeros(
+    small.words,
+    kept.words,
+    small.cell_count,
+    kept.cell_count / small.cell_count,
+    kept.format.words_per_cell(),
+  )
+}
+
+internal proof fn changes_keep_a_copy(
+  small: Table,
+  kept: Table,
+  small_before: Table,
+  kept_before: Table,
+  key: [u8],
+  value: [u8],
+  copies: Int,
+) {
+  require small_before.is_shrunk_from(kept_before)
+  require small.has_gained(small_before, key, value, copies),
+    kept.has_gained(kept_before, key, value, copies)
+  claim small.is_shrunk_from(kept)
+
+  (format, factor) = (kept.format, kept.cell_count / small.cell_count)
+  hash = hashing.hash_entry(format.seed, key, value)
+  entry =
+    range_list(0, format.words_per_cell()).map(column => packing.word_at(column, key, value, hash))
+  small_shares =
+    range_list(0, small.words.size).map(at => share(format, small.cell_count, key, value, at))
+  kept_shares =
+    range_list(0, kept.words.size).map(at => share(format, kept.cell_count, key, value, at))
+  quarters.one_entry_folds(
+    small_shares, kept_shares, entry, hash, small.cell_count, kept.cell_count, factor,
+  )
+  quarters.combining_keeps_a_fold(
+    small.words, kept.words, small_before.words, kept_before.words, small_shares, kept_shares,
+    copies, small.cell_count, factor, entry.size,
+  )
+}
+
+internal proof fn subtracting_keeps_a_copy(
+  small: Table,
+  whole: Table,
+  our_copy: Table,
+  ours: Table,
+  their_copy: Table,
+  theirs: Table,
+) {
+  require our_copy.is_shrunk_from(ours), their_copy.is_shrunk_from(theirs)
+  require small.is_like(our_copy),
+    small.is_like(their_copy),
+    whole.is_like(ours),
+    whole.is_like(theirs)
+  require every at, word in small.words {
+    word == reduced(our_copy.words[at] - their_copy.words[at])
+  }
+
+  require every at, word in whole.words { word == reduced(ours.words[at] - theirs.words[at]) }
+  claim small.is_shrunk_from(whole)
+
+  quarters.combining_keeps_a_fold(
+    small.words,
+    whole.words,
+    our_copy.words,
+    ours.words,
+    their_copy.words,
+    theirs.words,
+    -1,
+    small.cell_count,
+    whole.cell_count / small.cell_count,
+    whole.format.words_per_cell(),
+  )
+}
