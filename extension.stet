@@ -45,6 +45,14 @@ OtherContents is Shown {
 // Returns what turns this table's copy of `from` cells into its copy of `to` cells. It has to be
 // able to shrink to both, and `to` has to be a larger multiple of `from`.
 pub fn Table.extension(self, from: Int, to: Int) -> Extension fails CantExtend {
+  claim succeeds == is_step_of(from, to, @cell_count)
+  claim if succeeds {
+    result.format == @format and result.from == from and result.to == to
+  }
+
+  claim if succeeds { result.is_extra_of(@folded(to)) }
+  claim if succeeds { result.fingerprint == @folded(to).folded(from).fingerprint() }
+
   if not (@can_shrink_to(from) and @can_shrink_to(to) and from < to and to % from == 0) {
     fail CantExtend { cell_count: @cell_count, from, to }
   }
@@ -64,6 +72,14 @@ pub fn Table.extension(self, from: Int, to: Int) -> Extension fails CantExtend {
 // Returns the larger copy, if this table is the smaller one that the extension was made for. So
 // join it to the table that you received, and not to what `minus` made of that.
 pub fn Table.joined(self, extension: Extension) -> Table fails Mismatch | OtherContents {
+  claim if @format != extension.format or @cell_count != extension.from {
+    fails Mismatch
+  } else if @fingerprint() != extension.fingerprint {
+    fails OtherContents
+  } else {
+    succeeds and @is_shrunk_from(result) and extension.is_extra_of(result)
+  }
+
   @check_is_like(extension.format, extension.from)
   if @fingerprint() != extension.fingerprint { fail OtherContents {} }
 
@@ -95,4 +111,11 @@ fn weighted_total(words: [Residue]) -> Residue {
   var total: Residue = 0
   for word in words { total = residue.add(residue.multiply(total, 37), word) }
   total
+}
+
+// Whether the extension's cells are those of this larger copy.
+pub spec fn Extension.is_extra_of(self, larger: Table) -> Bool {
+  larger.format == @format
+    and larger.cell_count == @to
+    and quarters.is_extra(@words, larger.words, @from, @to / @from, @format.words_per_cell())
 }

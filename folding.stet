@@ -30,6 +30,7 @@ pub fn extra_cells(
   width: WordIndex,
 ) -> List<Residue> {
   require factor >= 2, group_count * factor < 1 << 32, words.size == group_count * factor * width
+  claim is_extra(result, words, group_count, factor, width)
 
   List.filled_by(group_count * (factor - 1) * width, at => {
     group = at / width / (factor - 1)

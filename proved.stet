@@ -1,7 +1,7 @@
 // The laws that take several calls to state. Each makes the real calls, for any table and entries.
 // This file has no "pub module" line, so the package's users can't import it.
 
-import ./iblt { BadEntry, CellCount, Estimator, Format, Table }
+import ./iblt { BadEntry, CellCount, Estimator, Extension, Format, Table }
 import ./residue { reduced }
 
 pub data Change { key: List<u8>, value: List<u8>, is_removal: Bool }
@@ -103,6 +103,19 @@ pub fn a_copy_of_a_difference_is_the_difference_of_copies(
   whole.shrunk_to(size) == of_copies
 }
 
+pub fn joining_gives_the_larger_copy(kept: Table, from: Int, to: Int) -> Bool {
+  claim succeeds == iblt.is_step_of(from, to, kept.cell_count)
+  claim if succeeds { result }
+
+  extension = kept.extension(from, to)
+  (smaller, larger) = (kept.shrunk_to(from), kept.shrunk_to(to))
+  proof iblt.copy_of_a_copy(smaller, larger, kept)
+  prove larger.shrunk_to(from) == smaller
+  joined = smaller.joined(extension)
+  proof iblt.both_parts_decide_a_table(joined, larger, smaller, extension)
+  joined == larger
+}
+
 // An entry only cancels itself, even if another one has the same hash.
 pub fn entries_that_differ_never_cancel(
   before: Table,
@@ -182,9 +195,10 @@ pub fn one_difference_is_estimated_exactly(before: Estimator, key: [u8], value: 
   before.estimate(before) == 0 and after.estimate(before) == 1 and before.estimate(after) == 1
 }
 
-pub proof fn what_is_sent_arrives(table: Table, estimator: Estimator) {
+pub proof fn what_is_sent_arrives(table: Table, estimator: Estimator, extension: Extension) {
   claim Table.from_bytes(table.to_bytes()) == table
   claim Estimator.from_bytes(estimator.to_bytes()) == estimator
+  claim Extension.from_bytes(extension.to_bytes()) == extension
 }
 
 fn table_after(format: Format, cell_count: CellCount, changes: [Change]) -> Table fails BadEntry {

@@ -303,3 +303,85 @@ proof fn sums_match(
 
   if count > 0 { sums_match(a, b, width, column, a_from, b_from, count - 1) }
 }
+
+pub proof fn folding_twice(
+  small: [Int],
+  middle: [Int],
+  large: [Int],
+  group_count: Int,
+  first: Int,
+  second: Int,
+  width: Int,
+) {
+  require first >= 1, is_fold(small, large, group_count, first * second, width)
+  require is_fold(middle, large, group_count * first, second, width)
+  claim is_fold(small, middle, group_count, first, width)
+
+  prove every at, total in small {
+    total == group_total(middle, first, width, at / width, at % width)
+  } by {
+    group = at / width
+    sum_of_groups(
+      middle,
+      large,
+      group_count * first,
+      second,
+      width,
+      at % width,
+      group * first,
+      (group + 1) * first,
+    )
+  }
+}
+
+pub proof fn both_parts_decide_the_words(
+  a: [Residue],
+  b: [Residue],
+  totals: [Int],
+  extra: [Int],
+  group_count: Int,
+  factor: Int,
+  width: Int,
+) {
+  require factor >= 2
+  require is_fold(totals, a, group_count, factor, width),
+    is_extra(extra, a, group_count, factor, width)
+  require is_fold(totals, b, group_count, factor, width),
+    is_extra(extra, b, group_count, factor, width)
+  claim a == b
+
+  prove every at, word in a { word == b[at] } by {
+    (cell, column) = (at / width, at % width)
+    (group, member) = (cell / factor, cell % factor)
+    prove 0 <= group < group_count and at == (group * factor + member) * width + column
+    both_parts_decide_a_word(a, totals, extra, group_count, factor, width, group, member, column)
+    both_parts_decide_a_word(b, totals, extra, group_count, factor, width, group, member, column)
+  }
+}
+
+proof fn both_parts_decide_a_word(
+  words: [Residue],
+  totals: [Int],
+  extra: [Int],
+  group_count: Int,
+  factor: Int,
+  width: Int,
+  group: Int,
+  member: Int,
+  column: Int,
+) {
+  require is_fold(totals, words, group_count, factor, width),
+    is_extra(extra, words, group_count, factor, width)
+  require factor >= 2, 0 <= group < group_count, 0 <= member < factor, 0 <= column < width
+  claim word_in(words, width, group * factor + member, column)
+    == unfolded_word(totals, extra, factor, width, group * factor + member, column)
+
+  index_splits(group, member, factor)
+  if member == factor - 1 {
+    total_of_one_group(totals, words, group_count, factor, width, group, column)
+    group_is_extra_and_last(extra, words, group_count, factor, width, group, column)
+    last = word_in(words, width, group * factor + member, column)
+    prove word_in(totals, width, group, column)
+      == reduced(extra_total(extra, factor, width, group, column) + last)
+  }
+}

@@ -80,3 +80,43 @@ internal proof fn subtracting_keeps_a_copy(
     whole.format.words_per_cell(),
   )
 }
+
+internal proof fn copy_of_a_copy(smaller: Table, larger: Table, kept: Table) {
+  require smaller.is_shrunk_from(kept), larger.is_shrunk_from(kept)
+  require is_step_of(smaller.cell_count, larger.cell_count, kept.cell_count)
+  claim smaller.is_shrunk_from(larger)
+
+  (first, second) = (larger.cell_count / smaller.cell_count, kept.cell_count / larger.cell_count)
+  prove kept.cell_count == smaller.cell_count * (first * second)
+  prove kept.cell_count / smaller.cell_count == first * second
+  quarters.folding_twice(
+    smaller.words,
+    larger.words,
+    kept.words,
+    smaller.cell_count,
+    first,
+    second,
+    kept.format.words_per_cell(),
+  )
+}
+
+internal proof fn both_parts_decide_a_table(
+  a: Table,
+  b: Table,
+  smaller: Table,
+  extension: Extension,
+) {
+  require smaller.cell_count == extension.from, smaller.is_shrunk_from(a), smaller.is_shrunk_from(b)
+  require extension.is_extra_of(a), extension.is_extra_of(b)
+  claim a == b
+
+  quarters.both_parts_decide_the_words(
+    a.words,
+    b.words,
+    smaller.words,
+    extension.words,
+    extension.from,
+    extension.to / extension.from,
+    a.format.words_per_cell(),
+  )
+}
