@@ -73,7 +73,6 @@ proof fn picks_scale(bits: u64, from: Size, to: Size, factor: Int) {
   scaled = Int(bits) * (to - from)
   prove small == scaled / (1 << 64) and large == scaled * factor / (1 << 64)
   rounding_down_scales(scaled, factor)
-  prove (from + small) * factor <= from * factor + large < (from + small + 1) * factor
 }
 
 proof fn rounding_down_scales(scaled: Int, factor: Int) {

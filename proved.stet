@@ -62,9 +62,9 @@ pub fn a_copy_is_the_table_of_its_size(
 
   var kept = Table.new(format, kept_size), made = Table.new(format, size)
   proof iblt.empty_shrinks_to_empty(made, kept)
-  for done, change in changes {
-    invariant made.is_shrunk_from(kept) and made.cell_count == size and kept.format == format
-    invariant all_fit(format, changes[..done])
+  for change in changes {
+    // Each change lands in the same group of cells in both tables.
+    invariant made.is_shrunk_from(kept)
 
     spec (made_before, kept_before) = (made, kept)
     if change.is_removal {

@@ -19,7 +19,6 @@ pub proof fn folding_keeps_the_balance(
     }
   } by {
     quarters_start_at_groups(group_count, factor, quarter)
-    quarters_start_at_groups(group_count, factor, quarter + 1)
     sum_of_groups(
       totals,
       words,
@@ -35,9 +34,7 @@ pub proof fn folding_keeps_the_balance(
 
 proof fn quarters_start_at_groups(group_count: Int, factor: Int, quarter: Int) {
   require group_count >= 1, factor >= 1, 0 <= quarter <= 4, factor == 1 or group_count % 4 == 0
-  claim group_count * factor * quarter / 4 == group_count * quarter / 4 * factor by {
-    cases quarter
-  }
+  claim group_count * factor * quarter / 4 == group_count * quarter / 4 * factor
 }
 
 proof fn sum_of_groups(
@@ -79,7 +76,6 @@ proof fn total_of_one_group(
     == group_total(words, factor, width, group, column)
 
   index_splits(group, column, width)
-  prove totals[group * width + column] == group_total(words, factor, width, group, column)
 }
 
 proof fn sum_splits(words: [Int], width: Int, column: Int, from: Int, middle: Int, to: Int) {
@@ -89,25 +85,6 @@ proof fn sum_splits(words: [Int], width: Int, column: Int, from: Int, middle: In
   decreases to - middle
 
   if middle < to { sum_splits(words, width, column, from, middle, to - 1) }
-}
-
-pub proof fn zeros_fold_to_zeros(
-  totals: [Int],
-  words: [Int],
-  group_count: Int,
-  factor: Int,
-  width: Int,
-) {
-  require group_count >= 1, factor >= 1, width >= 0
-  require totals.size == group_count * width, words.size == group_count * factor * width
-  require totals.all(total => total == 0), words.all(word => word == 0)
-  claim is_fold(totals, words, group_count, factor, width)
-
-  prove every at, total in totals {
-    total == group_total(words, factor, width, at / width, at % width)
-  } by {
-    sum_of_one_cell(words, width, at % width, at / width * factor, (at / width + 1) * factor, 0, 0)
-  }
 }
 
 // This covers both adding copies of an entry and subtracting a table.
@@ -213,18 +190,6 @@ proof fn unfolding_keeps_both_parts(
   claim is_extra(extra, words, group_count, factor, width)
     and is_fold(totals, words, group_count, factor, width)
 
-  prove every group in 0..group_count {
-    every member in 0..factor {
-      every column in 0..width {
-        word_in(words, width, group * factor + member, column)
-          == unfolded_word(totals, extra, factor, width, group * factor + member, column)
-      }
-    }
-  } by {
-    index_splits(group * factor + member, column, width)
-  }
-
-  prove is_extra(extra, words, group_count, factor, width)
   prove every at, total in totals {
     total == group_total(words, factor, width, at / width, at % width)
   } by {
@@ -274,14 +239,6 @@ proof fn group_is_extra_and_last(
       + word_in(words, width, group * factor + (factor - 1), column)
 
   sums_match(extra, words, width, column, group * (factor - 1), group * factor, factor - 1)
-  sum_splits(
-    words,
-    width,
-    column,
-    group * factor,
-    group * factor + (factor - 1),
-    (group + 1) * factor,
-  )
 }
 
 proof fn sums_match(
@@ -353,7 +310,6 @@ pub proof fn both_parts_decide_the_words(
   prove every at, word in a { word == b[at] } by {
     (cell, column) = (at / width, at % width)
     (group, member) = (cell / factor, cell % factor)
-    prove 0 <= group < group_count and at == (group * factor + member) * width + column
     both_parts_decide_a_word(a, totals, extra, group_count, factor, width, group, member, column)
     both_parts_decide_a_word(b, totals, extra, group_count, factor, width, group, member, column)
   }
@@ -378,10 +334,6 @@ proof fn both_parts_decide_a_word(
 
   index_splits(group, member, factor)
   if member == factor - 1 {
-    total_of_one_group(totals, words, group_count, factor, width, group, column)
     group_is_extra_and_last(extra, words, group_count, factor, width, group, column)
-    last = word_in(words, width, group * factor + member, column)
-    prove word_in(totals, width, group, column)
-      == reduced(extra_total(extra, factor, width, group, column) + last)
   }
 }

@@ -6,14 +6,6 @@ internal proof fn empty_shrinks_to_empty(small: Table, kept: Table) {
   require small.format == kept.format, is_size_of(small.cell_count, kept.cell_count)
   require small.is_empty(), kept.is_empty()
   claim small.is_shrunk_from(kept)
-
-  quarters.zeros_fold_to_zeros(
-    small.words,
-    kept.words,
-    small.cell_count,
-    kept.cell_count / small.cell_count,
-    kept.format.words_per_cell(),
-  )
 }
 
 internal proof fn changes_keep_a_copy(
@@ -87,8 +79,6 @@ internal proof fn copy_of_a_copy(smaller: Table, larger: Table, kept: Table) {
   claim smaller.is_shrunk_from(larger)
 
   (first, second) = (larger.cell_count / smaller.cell_count, kept.cell_count / larger.cell_count)
-  prove kept.cell_count == smaller.cell_count * (first * second)
-  prove kept.cell_count / smaller.cell_count == first * second
   quarters.folding_twice(
     smaller.words,
     larger.words,
