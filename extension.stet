@@ -90,7 +90,7 @@ pub fn Table.joined(self, extension: Extension) -> Table fails Mismatch | OtherC
 }
 
 // Writes the extension with a checksum. That takes what its `to - from` cells take in a table, and
-// less than 100 bytes more.
+// at most 100 bytes more.
 pub fn Extension.to_bytes(self) -> List<u8> { checksum.append(bytes.encode(self)) }
 
 // Reads what `to_bytes` wrote. It refuses bytes that were damaged, and cells that don't add up even

@@ -22,7 +22,7 @@ pub type Width = packing.Width
 // shorter than its limit, and for a plain set of keys, `value_size` is 0.
 //
 // Choose the seed at random. Someone who knows it can make up records that can't be listed, or
-// whose differences a complete listing misses.
+// whose differences a complete listing misses. A table that's kept keeps its seed too.
 pub data Format { max_key_size: Width, value_size: Width, seed: u64 }
 
 // The cells are stored one after another in `words`. Each word of a cell is the total of that word

@@ -16,7 +16,7 @@ pub data Difference { ours: List<Entry> = [], theirs: List<Entry> = [] }
 pub type Listing = complete(Difference) | incomplete(Difference)
 
 // Lists the table's entries, and leaves it as it is. If that's incomplete, there are too many of
-// them for its cells, so remove some or start again with a larger table.
+// them for its cells, so remove some, or try a larger table or an extension.
 pub fn Table.list(self) -> Listing {
   claim terminates
 
