@@ -23,6 +23,5 @@ None.
 - A suggestion has room for a fifth more entries than the estimate, and 4 more.
 - An empty table is only read from the bytes that `to_bytes` writes for it, even if the checksum is right, since a longer run of zeros means that its cells were wiped.
 - The same entries, format and sizes give the same bytes in every version that has the checksum, for an extension too, so that different versions can reconcile.
-- Any number may be asked for as a size. Every size has at least 0 cells, or a negative number of them, so those get the smallest.
+- Asking for a size with at least a negative number of cells gives the smallest size, as 0 does.
 - Joining gives a new table, and leaves the smaller one as it is. It checks the seed, the entry size, the number of cells and then the contents, and reports the first that differs.
-- An extension whose cells were changed or wiped is malformed even if its checksum is right, as a table is.
