@@ -1,7 +1,7 @@
 # Notes
 
 ## Open questions about the spec
-None.
+- What should an incomplete listing by key say of a key that it found on just one side? The other side's value may be among the missing entries, so "only ours" could be false, and a device that acted on it would insert or delete a record that was only edited. Leaving the key out would break rule 5. So I report its entry as *unpaired*, with its side, and only a complete listing calls a key only ours or only theirs.
 
 ## Rules that must always hold
 1. Adding an entry and then removing it leaves every cell exactly as it was.
@@ -15,11 +15,16 @@ None.
 9. A table, an estimator or an extension reads back from its own bytes as it was.
 10. A table that was shrunk or extended is exactly the table that the same records would make at that size.
 11. An extension joins only to exactly the table that it extends, but for a chance of about one in 2^60. A refusal changes nothing.
+12. A listing by key reports no key twice.
+13. Subtracting the other way round swaps ours and theirs in a listing by key, and changes nothing else.
 
 ## Other rules
 - Removing an entry that isn't there is allowed, and it's then listed as theirs.
 - A table has from 4 to 2^32 - 1 cells. A key and a value can each have up to 16 MB, and either can be empty.
-- Listing leaves the table as it is, and gives its entries in no particular order.
+- Listing leaves the table as it is. `list` gives its entries in no particular order.
+- A listing by key has the same entries, and calls each key only ours, only theirs, changed or repeated. A key is repeated if one side has several values of it or several copies of one, and then none of its entries is paired.
+- Keys are the same only if their lengths and bytes are. Those of each kind are in order of their unsigned bytes, with a key before a longer one that begins with it, and so are a repeated key's values on each side.
+- Listing by key adds only the time to sort the entries.
 - A suggestion has room for a fifth more entries than the estimate, and 4 more.
 - An empty table is only read from the bytes that `to_bytes` writes for it, even if the checksum is right, since a longer run of zeros means that its cells were wiped.
 - The same entries, format and sizes give the same bytes in every version that has the checksum, for an extension too, so that different versions can reconcile.
