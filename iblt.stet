@@ -6,7 +6,7 @@ pub module
 // Tables and estimators come from another device, which may be faulty or hostile.
 must not panic
 
-part estimator, extension, listing, shrinking, sizing, proofs/cells, proofs/shrinking
+part by_key, estimator, extension, listing, shrinking, sizing, proofs/cells, proofs/shrinking
 
 import bytes { Bytes }
 import ./checksum
