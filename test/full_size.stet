@@ -1,6 +1,6 @@
 // Uses the package at the spec's size of a million records, and with the widest entry it allows.
 
-import iblt { Difference, Estimator, Extension, Format, Table }
+import iblt { ChangedKey, Difference, Estimator, Extension, Format, KeyDifference, Table }
 
 const format = Format { max_key_size: 8, value_size: 8, seed: 1 }
 const million = 1_000_000
@@ -88,6 +88,9 @@ fn list_widest_entry() {
   var table = Table.new(Format { max_key_size: width, value_size: width, seed: 1 }, 4)
   table.add(entry.key, entry.value)
   if table.list() != :complete(Difference { ours: [entry] }) { panic("the widest entry was lost") }
+  if table.list_by_key() != :complete(KeyDifference { only_ours: [entry] }) {
+    panic("the widest key was lost")
+  }
 
   // These two average out to an entry that was never added, which only its last byte gives away.
   var other = copy entry.value
@@ -96,10 +99,58 @@ fn list_widest_entry() {
   if table.list() != :incomplete(Difference {}) { panic("an entry was made up") }
 }
 
+// Every twentieth of a million records was edited.
+fn list_edits_by_key() {
+  var ours = Table.new(Format { ..format, value_size: 4 }, 221_760), theirs = copy ours
+  var changed = List<ChangedKey>()
+  for number in 0..million {
+    (key, value) = (u64(number).be_bytes(), u32(number).be_bytes())
+    their_value = if number % 20 == 0 { u32(number + 1).be_bytes() } else { value }
+    ours.add(key, value)
+    theirs.add(key, their_value)
+    if their_value != value {
+      changed.push(ChangedKey { key, ours: value, theirs: their_value })
+    }
+  }
+
+  start = Clock.monotonic()
+  listing = ours.minus(theirs).list_by_key()
+  time = Clock.monotonic() - start
+  if listing != :complete(KeyDifference { changed }) { panic("the edits are wrong") }
+  if time >= 1s { panic("listing the edits took {time}") }
+  Console.print("50000 edits by key: {time}")
+}
+
+// Another device can send these, and they would hang a listing that compared every two entries.
+fn list_one_key_with_many_values() {
+  count = 200_000
+  var table = Table.new(format, iblt.cells_for(count))
+  for number in 0..count { table.remove("key", u64(number).be_bytes()) }
+  theirs = List.filled_by(count, at => iblt.Entry { key: "key", value: u64(at).be_bytes() })
+  repeated = iblt.RepeatedKey { key: "key", theirs }
+  if table.list_by_key() != :complete(KeyDifference { repeated: [repeated] }) {
+    panic("the repeated key is wrong")
+  }
+}
+
+// Each key begins with the one before, so a sort that recursed on each byte would go very deep.
+fn list_nested_keys() {
+  count = 5000
+  only_ours = List.filled_by(count, size => iblt.Entry { key: List.filled(size, 0), value: [] })
+  var table = Table.new(Format { ..format, max_key_size: count, value_size: 0 }, 2 * count)
+  for entry in only_ours { table.add(entry.key, entry.value) }
+  if table.list_by_key() != :complete(KeyDifference { only_ours }) {
+    panic("the nested keys are wrong")
+  }
+}
+
 fn main() {
   for shift in [0, 5, 500, 50_000, million] { reconcile(shift) }
   overload()
   list_widest_entry()
   extend_kept_tables()
   extend_widest_entry()
+  list_edits_by_key()
+  list_one_key_with_many_values()
+  list_nested_keys()
 }
