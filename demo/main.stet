@@ -1,7 +1,7 @@
 // A laptop and a phone each hold about a million records. Each keeps one table and one estimator up
 // to date, and they sync from those alone, by sending a few kilobytes.
 
-import iblt { Difference, Entry, Estimator, Extension, Format, Table }
+import iblt { ChangedKey, Entry, Estimator, Extension, Format, KeyDifference, Table }
 
 // This size has many divisors, so there's always a copy that's about as small as a sync needs.
 const kept_cells = 221_760
@@ -11,6 +11,9 @@ type Device { versions: Map<Text, u32>, table: Table, estimator: Estimator }
 
 // Even the kept tables can't list the difference, so it's time to send the records themselves.
 data TooFarApart {}
+
+// Each device holds a name once, so a table that repeats one no longer matches its records.
+data HeldTwice { name: Text }
 
 fn Device.new(seed: u64) -> Device {
   format = Format { max_key_size: 16, value_size: 4, seed }
@@ -33,13 +36,11 @@ fn Device.save(edit self, name: Str, version: u32) {
 // we keep, whatever was sent.
 fn Device.minus(self, theirs: Table) -> Table { @table.shrunk_to(theirs.cell_count).minus(theirs) }
 
-// Saves the records that are new to this device, or newer than its own.
-fn Device.catch_up(edit self, entries: [Entry]) {
-  for entry in entries {
-    (name, version) = (entry.key.utf8_lossy(), entry.value.load_be32(0))
-    if @versions.get(name) is some(own) and own >= version { continue }
-    @save(name, version)
-  }
+// Saves a record that's new to this device, or newer than its own.
+fn Device.catch_up(edit self, key: [u8], value: [u8]) {
+  (name, version) = (key.utf8_lossy(), value.load_be32(0))
+  if @versions.get(name) is some(own) and own >= version { return }
+  @save(name, version)
 }
 
 // The laptop sends its estimator.
@@ -59,10 +60,10 @@ fn send_reply(phone: Device, request: [u8]) -> List<u8> {
 }
 
 // The laptop lists the difference, and asks for more cells for as long as that's incomplete.
-fn find_difference(laptop: Device, phone: Device, reply: [u8]) -> Difference {
+fn find_difference(laptop: Device, phone: Device, reply: [u8]) -> KeyDifference {
   var received = Table.from_bytes(reply)
   loop {
-    if laptop.minus(received).list() is :complete(difference) { return difference }
+    if laptop.minus(received).list_by_key() is :complete(difference) { return difference }
 
     next = laptop.table.size_after(received.cell_count) else fail TooFarApart {}
     more = phone.table.extension(received.cell_count, next).to_bytes()
@@ -77,7 +78,7 @@ fn find_difference(laptop: Device, phone: Device, reply: [u8]) -> Difference {
 
 fn print_entries(side: Str, entries: [Entry]) {
   shown = 3
-  for entry in entries.sorted_by(entry => entry.key).first_items(shown) {
+  for entry in entries.first_items(shown) {
     Console.print(
       "only the {side} has {entry.key.utf8_lossy()}, version {entry.value.load_be32(0)}"
     )
@@ -88,10 +89,24 @@ fn print_entries(side: Str, entries: [Entry]) {
 
 fn finish_sync(edit laptop: Device, edit phone: Device, reply: [u8]) {
   difference = find_difference(laptop, phone, reply)
-  print_entries("laptop", difference.ours)
-  print_entries("phone", difference.theirs)
-  laptop.catch_up(difference.theirs)
-  phone.catch_up(difference.ours)
+  if difference.repeated.first() is some(repeated) {
+    fail HeldTwice { name: repeated.key.utf8_lossy() }
+  }
+
+  print_entries("laptop", difference.only_ours)
+  for entry in difference.only_ours { phone.catch_up(entry.key, entry.value) }
+
+  print_entries("phone", difference.only_theirs)
+  for entry in difference.only_theirs { laptop.catch_up(entry.key, entry.value) }
+
+  for ChangedKey { key, ours, theirs } in difference.changed {
+    Console.print(
+      "{key.utf8_lossy()} was edited: the laptop has version {ours.load_be32(0)}, "
+        + "and the phone has version {theirs.load_be32(0)}"
+    )
+    laptop.catch_up(key, theirs)
+    phone.catch_up(key, ours)
+  }
 }
 
 fn sync_twice(record_count: Size, seed: u64) -> (Device, Device) {

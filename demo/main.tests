@@ -11,10 +11,9 @@ test "the devices agree after two syncs, of which the second needs an extension"
   expect stdout.out.utf8_lossy().lines() == [
     "the laptop sends an estimator of 2066 bytes",
     "the phone sends a table of 72 cells in 2911 bytes",
-    "only the laptop has note-42, version 1",
     "only the laptop has shopping, version 1",
-    "only the phone has note-42, version 2",
     "only the phone has recipes, version 1",
+    "note-42 was edited: the laptop has version 1, and the phone has version 2",
     "",
     "the laptop sends an estimator of 2066 bytes",
     "the phone sends a table of 60 cells in 2431 bytes",
@@ -22,8 +21,8 @@ test "the devices agree after two syncs, of which the second needs an extension"
     "only the laptop has photo-0, version 1",
     "only the laptop has photo-1, version 1",
     "only the laptop has photo-10, version 1",
-    "and 58 more",
-    "only the phone has shopping, version 2",
+    "and 57 more",
+    "shopping was edited: the laptop has version 1, and the phone has version 2",
   ]
 }
 
@@ -34,6 +33,24 @@ test "a whole table is sent if the phone's records change before the retry" {
   for number in 0..61 { laptop.save("note-{number}", 1) }
   finish_sync(edit laptop, edit phone, reply)
   expect laptop == phone and laptop.versions.size == 121
+}
+
+test "the newer version of an edited record wins, whichever device has it" {
+  (on_laptop, on_phone) = each((u32(3), u32(2)), (u32(2), u32(3)))
+  var laptop = Device.new(1), phone = Device.new(1)
+  laptop.save("shopping", on_laptop)
+  phone.save("shopping", on_phone)
+  finish_sync(edit laptop, edit phone, send_reply(phone, send_request(laptop)))
+  expect laptop == phone and laptop.versions["shopping"] == 3
+}
+
+test "a sync stops if a table holds a name twice" {
+  var laptop = Device.new(1), phone = Device.new(1)
+  phone.save("shopping", 1)
+  phone.table.add("shopping", u32(2).be_bytes())
+  reply = send_reply(phone, send_request(laptop))
+  expect finish_sync(edit laptop, edit phone, reply) fails HeldTwice { name: "shopping" }
+  expect laptop == Device.new(1)
 }
 
 test "a sync gives up if even the kept tables are too small" {
