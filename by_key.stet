@@ -34,6 +34,19 @@ pub type KeyListing = complete(KeyDifference) | incomplete(PartialKeyDifference)
 // This is meant for devices that hold each key once. What both hold cancels, so a key that's held
 // more than once may not show as repeated.
 pub fn Table.list_by_key(self) -> KeyListing {
+  claim terminates
+
+  // It's complete exactly when `list` is, and has the same entries.
+  claim match @list() {
+    :complete(listed) => result is :complete(keys) and keys.is_grouping_of(listed)
+    :incomplete(listed) => result is :incomplete(keys) and keys.as_whole().is_grouping_of(listed)
+  }
+
+  // A record that was only edited is never reported as one to insert or delete.
+  claim if result is :complete(keys) and @list() is :complete(listed) {
+    shares_no_key(keys.only_ours, listed.theirs) and shares_no_key(keys.only_theirs, listed.ours)
+  }
+
   match take @list() {
     :complete(found) => :complete(found.by_key())
     :incomplete(found) => {
@@ -46,24 +59,53 @@ pub fn Table.list_by_key(self) -> KeyListing {
 
 // The entries are moved and not copied, since copying wide values takes longer than the sort.
 fn Difference.by_key(take self) -> KeyDifference {
+  proved require @has_no_repeats() and every entry in @ours + @theirs { entry.copies >= 1 }
+  claim result.is_grouping_of(old self)
+  claim shares_no_key(result.only_ours, old @theirs)
+    and shares_no_key(result.only_theirs, old @ours)
+
+  spec listed = self
   var ours = stacked(take @ours), theirs = stacked(take @theirs), keys = KeyDifference {}
   while lowest_key(ours, theirs) is some(key) {
+    invariant is_stack(ours) and is_stack(theirs) and are_listable(ours, theirs)
+    invariant every entry: Entry {
+      keys.times_ours(entry) + ours.count_of(entry) == listed.ours.count_of(entry)
+    }
+
+    invariant every entry: Entry {
+      keys.times_theirs(entry) + theirs.count_of(entry) == listed.theirs.count_of(entry)
+    }
+
+    invariant keys.is_well_formed()
+    invariant every entry in ours + theirs { keys.is_below(entry.key) }
+    decreases ours.size + theirs.size
+
     (our_entries, their_entries) = (pop_entries(edit ours, key), pop_entries(edit theirs, key))
     keys.report(key, our_entries, their_entries)
   }
 
+  proof lone_keys_are_on_one_side(keys, listed)
   keys
 }
 
 // Sorts the entries into a stack, with the lowest key last. Sorting by the values too would take
 // several times as long, and only a repeated key needs that.
 fn stacked(take entries: List<Entry>) -> List<Entry> {
+  claim is_stack(result) and is_permutation(result, old entries)
+
   entries.sort_by(entry => entry.key[..])
   entries.reverse()
   entries
 }
 
 fn lowest_key(ours: [Entry], theirs: [Entry]) -> List<u8>? {
+  proved require is_stack(ours) and is_stack(theirs)
+  claim (result is none) == (ours.is_empty() and theirs.is_empty())
+  claim if result is some(key) {
+    (ours + theirs).any(entry => entry.key == key)
+      and (ours + theirs).all(entry => entry.key >= key)
+  }
+
   match (ours, theirs) {
     ([], []) => none
     ([.., our], []) => our.key
@@ -74,6 +116,14 @@ fn lowest_key(ours: [Entry], theirs: [Entry]) -> List<u8>? {
 
 // Takes the entries that have this key off the top of a stack, and puts their values in order.
 fn pop_entries(edit stack: List<Entry>, key: [u8]) -> List<Entry> {
+  proved require is_stack(stack) and every entry in stack { entry.key >= key }
+  claim stack.is_prefix_of(old stack) and is_permutation(result, (old stack)[stack.size..])
+  claim every entry: Entry {
+    result.count_of(entry) + stack.count_of(entry) == (old stack).count_of(entry)
+  }
+
+  claim is_run_of(result, key) and every entry in stack { entry.key > key }
+
   var from = stack.size
   while from > 0 and stack[from - 1].key == key { from -= 1 }
   var entries = stack.split_off(from)
@@ -87,11 +137,105 @@ fn KeyDifference.report(
   take ours: List<Entry>,
   take theirs: List<Entry>,
 ) {
+  proved require is_run_of(ours, key) and is_run_of(theirs, key) and ours.size + theirs.size > 0
+  proved require are_listable(ours, theirs) and @is_below(key)
+  proved require @is_well_formed()
+  claim @is_well_formed()
+  claim every later: List<u8> {
+    if later > old key { @is_below(later) }
+  }
+
+  claim every entry: Entry {
+    @times_ours(entry) == (old self).times_ours(entry) + (old ours).count_of(entry)
+  }
+
+  claim every entry: Entry {
+    @times_theirs(entry) == (old self).times_theirs(entry) + (old theirs).count_of(entry)
+  }
+
   match (ours, theirs) {
     ([Entry { copies: 1, .. }], []) => @only_ours.append(ours)
     ([], [Entry { copies: 1, .. }]) => @only_theirs.append(theirs)
     ([Entry { copies: 1, .. }], [Entry { copies: 1, .. }]) =>
       @changed.push(ChangedKey { key, ours: ours.remove(0).value, theirs: theirs.remove(0).value })
     else => @repeated.push(RepeatedKey { key, ours, theirs })
+  }
+}
+
+// Whether these keys have exactly the listed entries, and each is reported once, as the right kind
+// and in the right place.
+pub spec fn KeyDifference.is_grouping_of(self, listed: Difference) -> Bool {
+  (every entry: Entry { @times_ours(entry) == listed.ours.count_of(entry) })
+    and (every entry: Entry { @times_theirs(entry) == listed.theirs.count_of(entry) })
+    and @is_well_formed()
+}
+
+pub spec fn KeyDifference.is_well_formed(self) -> Bool {
+  @has_no_key_twice() and @has_right_kinds() and @is_in_order()
+}
+
+// The same keys, as they'd be reported if no entry were missing.
+pub spec fn PartialKeyDifference.as_whole(self) -> KeyDifference {
+  KeyDifference {
+    only_ours: @unpaired.ours,
+    only_theirs: @unpaired.theirs,
+    changed: @changed,
+    repeated: @repeated,
+  }
+}
+
+// How many times this entry is reported as ours, under any kind of key.
+pub spec fn KeyDifference.times_ours(self, entry: Entry) -> Int {
+  @only_ours.count_of(entry)
+    + @changed.count(changed => entry == Entry { key: changed.key, value: changed.ours })
+    + @repeated.sum(repeated => repeated.ours.count_of(entry))
+}
+
+pub spec fn KeyDifference.times_theirs(self, entry: Entry) -> Int {
+  @only_theirs.count_of(entry)
+    + @changed.count(changed => entry == Entry { key: changed.key, value: changed.theirs })
+    + @repeated.sum(repeated => repeated.theirs.count_of(entry))
+}
+
+pub spec fn KeyDifference.times_reported(self, key: [u8]) -> Int {
+  @only_ours.count(entry => entry.key == key)
+    + @only_theirs.count(entry => entry.key == key)
+    + @changed.count(changed => changed.key == key)
+    + @repeated.count(repeated => repeated.key == key)
+}
+
+pub spec fn KeyDifference.has_no_key_twice(self) -> Bool {
+  every key: List<u8> { @times_reported(key) <= 1 }
+}
+
+pub spec fn KeyDifference.has_right_kinds(self) -> Bool {
+  (every entry in @only_ours + @only_theirs { entry.copies == 1 })
+    and (every changed in @changed { changed.ours != changed.theirs })
+    and every repeated in @repeated {
+      is_run_of(repeated.ours, repeated.key)
+        and is_run_of(repeated.theirs, repeated.key)
+        and (has_several(repeated.ours) or has_several(repeated.theirs))
+    }
+}
+
+pub spec fn KeyDifference.is_in_order(self) -> Bool {
+  @only_ours.sorted((a, b) => a.key < b.key)
+    and @only_theirs.sorted((a, b) => a.key < b.key)
+    and @changed.sorted((a, b) => a.key < b.key)
+    and @repeated.sorted((a, b) => a.key < b.key)
+}
+
+// Whether these entries all have this key, and are in order of their values.
+spec fn is_run_of(entries: [Entry], key: [u8]) -> Bool {
+  entries.sorted((a, b) => a.value < b.value) and every entry in entries { entry.key == key }
+}
+
+spec fn has_several(entries: [Entry]) -> Bool {
+  entries.size > 1 or entries.any(entry => entry.copies > 1)
+}
+
+pub spec fn shares_no_key(entries: [Entry], others: [Entry]) -> Bool {
+  every entry in entries {
+    every other in others { other.key != entry.key }
   }
 }

@@ -6,7 +6,15 @@ pub module
 // Tables and estimators come from another device, which may be faulty or hostile.
 must not panic
 
-part by_key, estimator, extension, listing, shrinking, sizing, proofs/cells, proofs/shrinking
+part by_key
+part estimator
+part extension
+part listing
+part shrinking
+part sizing
+part proofs/by_key
+part proofs/cells
+part proofs/shrinking
 
 import bytes { Bytes }
 import ./checksum
