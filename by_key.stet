@@ -59,7 +59,7 @@ pub fn Table.list_by_key(self) -> KeyListing {
 
 // The entries are moved and not copied, since copying wide values takes longer than the sort.
 fn Difference.by_key(take self) -> KeyDifference {
-  proved require @has_no_repeats() and every entry in @ours + @theirs { entry.copies >= 1 }
+  proved require are_listable(@ours, @theirs)
   claim result.is_grouping_of(old self)
   claim shares_no_key(result.only_ours, old @theirs)
     and shares_no_key(result.only_theirs, old @ours)
@@ -239,3 +239,25 @@ pub spec fn shares_no_key(entries: [Entry], others: [Entry]) -> Bool {
     every other in others { other.key != entry.key }
   }
 }
+
+// The same listing, with ours and theirs exchanged.
+pub spec fn KeyListing.swapped(self) -> KeyListing {
+  match self {
+    :complete(keys) => :complete(keys.swapped())
+    :incomplete(keys) => {
+      KeyDifference { changed, repeated, .. } = keys.as_whole().swapped()
+      :incomplete(PartialKeyDifference { unpaired: keys.unpaired.swapped(), changed, repeated })
+    }
+  }
+}
+
+spec fn KeyDifference.swapped(self) -> KeyDifference {
+  KeyDifference {
+    only_ours: @only_theirs,
+    only_theirs: @only_ours,
+    changed: @changed.map(was => ChangedKey { ..was, ours: was.theirs, theirs: was.ours }),
+    repeated: @repeated.map(was => RepeatedKey { ..was, ours: was.theirs, theirs: was.ours }),
+  }
+}
+
+spec fn Difference.swapped(self) -> Difference { Difference { ours: @theirs, theirs: @ours } }

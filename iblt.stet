@@ -15,6 +15,7 @@ part sizing
 part proofs/by_key
 part proofs/cells
 part proofs/shrinking
+part proofs/swapping
 
 import bytes { Bytes }
 import ./checksum

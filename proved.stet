@@ -50,6 +50,16 @@ pub fn what_is_shared_cancels(
     == table_after(format, cell_count, ours).minus(table_after(format, cell_count, theirs))
 }
 
+pub fn subtracting_the_other_way_swaps_the_sides(ours: Table, theirs: Table) -> ProofOnly<Bool> {
+  claim succeeds == ours.is_like(theirs)
+  claim if succeeds { result }
+
+  (one_way, other_way) = (ours.minus(theirs), theirs.minus(ours))
+  (listing, other_listing) = (one_way.list_by_key(), other_way.list_by_key())
+  proof iblt.opposite_tables_list_alike_by_key(other_way, one_way)
+  proof_only(other_listing == listing.swapped())
+}
+
 pub fn a_copy_is_the_table_of_its_size(
   format: Format,
   kept_size: CellCount,
