@@ -30,8 +30,22 @@ fn main() {
 }
 END
 
-# This passes even if it has errors, so it's the report that counts.
+# README.md calls each of these laws proved, so a caller has to be able to claim it too.
+{
+  printf '%s\n' 'must not panic' 'must terminate'
+  sed 's|^import \./|import sync/|' proved.stet
+  echo 'fn main() {}'
+} | release_caller 'the laws of proved.stet' || status=1
+
+# Publishing passes even if claims aren't proved for importers, so it's the report that counts.
 stet publish "$work/published" iblt 1.0.0 > "$work/report" 2>&1 || status=1
-if grep 'error:' "$work/report"; then status=1; else echo 'published'; fi
+if grep -q 'will assume its claims' "$work/report" && ! grep -q 'error:\|warning:' "$work/report"
+then
+  echo 'published'
+else
+  echo 'NOT published cleanly'
+  cat "$work/report"
+  status=1
+fi
 
 exit $status
