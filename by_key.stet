@@ -162,6 +162,20 @@ fn KeyDifference.report(
   }
 }
 
+spec fn is_stack(entries: [Entry]) -> Bool { entries.sorted((a, b) => a.key > b.key) }
+
+spec fn are_listable(ours: [Entry], theirs: [Entry]) -> Bool {
+  (every entry in ours + theirs { entry.copies >= 1 }) and every our in ours {
+    every their in theirs { our.key != their.key or our.value != their.value }
+  }
+}
+
+spec fn KeyDifference.is_below(self, key: [u8]) -> Bool {
+  (@only_ours + @only_theirs).all(entry => entry.key < key)
+    and @changed.all(changed => changed.key < key)
+    and @repeated.all(repeated => repeated.key < key)
+}
+
 // Whether these keys have exactly the listed entries, and each is reported once, as the right kind
 // and in the right place.
 pub spec fn KeyDifference.is_grouping_of(self, listed: Difference) -> Bool {

@@ -114,7 +114,7 @@ pub fn Estimator.from_bytes(encoded: [u8]) -> Estimator fails Malformed {
 }
 
 // Returns the counter that an entry pulls, and 1 or the 16-bit form of -1.
-internal fn pull_of(seed: u64, key: [u8], value: [u8]) -> (Size, u16) {
+fn pull_of(seed: u64, key: [u8], value: [u8]) -> (Size, u16) {
   claim result.0 < counter_count and result.1 is 1 | 0xffff
 
   // The earlier draws choose the entry's cells in a table.
@@ -122,7 +122,7 @@ internal fn pull_of(seed: u64, key: [u8], value: [u8]) -> (Size, u16) {
   (Int(bits % counter_count), if bits >> 63 == 0 { 1 } else { 0xffff })
 }
 
-internal spec fn Estimator.all_counters(self) -> [u16] { @counters }
+pub spec fn Estimator.all_counters(self) -> [u16] { @counters }
 
 // What a counter holds when its exact total is this number.
 pub spec fn wrapped(total: Int) -> Int { total.floor_mod(1 << 16) }
@@ -140,6 +140,9 @@ pub spec fn Estimator.has_gained(
   }
 }
 
+// The position of the counter that an entry pulls.
+pub spec fn counter_of(seed: u64, key: [u8], value: [u8]) -> Int { pull_of(seed, key, value).0 }
+
 // What one copy of an entry adds to the counter at this position.
 pub spec fn pull_on(seed: u64, key: [u8], value: [u8], at: Int) -> Int {
   (counter, pull) = pull_of(seed, key, value)
@@ -151,11 +154,11 @@ pub spec fn Estimator.squared_distance(self, theirs: Estimator) -> Int {
 }
 
 // The square of how far apart two counters are, going the shorter way around.
-internal spec fn Estimator.squared_gap(self, theirs: Estimator, at: Int) -> Int {
+pub spec fn Estimator.squared_gap(self, theirs: Estimator, at: Int) -> Int {
   gap = min(@lead(theirs, at), (1 << 16) - @lead(theirs, at))
   gap * gap
 }
 
-internal spec fn Estimator.lead(self, theirs: Estimator, at: Int) -> Int {
+pub spec fn Estimator.lead(self, theirs: Estimator, at: Int) -> Int {
   wrapped(Int(@counters.get(at) else 0) - Int(theirs.counters.get(at) else 0))
 }

@@ -22,7 +22,7 @@ import ./checksum
 import ./hashing
 import ./packing
 import ./quarters { quarters_agree }
-import ./residue { Residue, reduced }
+import ./residue { Residue }
 
 pub type CellCount = hashing.CellCount
 pub type Width = packing.Width
@@ -216,7 +216,10 @@ inline fn Table.add_copies(edit self, key: [u8], value: [u8], copies: Int) {
 
 // The claims are written in terms of these definitions, which are never compiled.
 
-internal spec fn Table.all_words(self) -> [Residue] { @words }
+pub spec fn Table.all_words(self) -> [Int] { @words }
+
+// What a word of a cell holds when its exact total is this number.
+pub spec fn reduced(total: Int) -> Int { residue.reduced(total) }
 
 pub spec fn Table.is_like(self, other: Table) -> Bool {
   @format == other.format and @cell_count == other.cell_count

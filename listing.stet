@@ -102,6 +102,15 @@ fn Table.sole_entry(self, cell: Size) -> Entry? {
 
   // A mixture of entries can look like one, but its checksum won't match.
   hash = hashing.hash_entry(@format.seed, key, value)
+
+  // If the cell does hold just one entry, it's this one, and so it passes the test below.
+  prove every entry: Entry {
+    if @format.is_just(@cell(cell), entry) {
+      entry == Entry { key, value, copies: residue.signed(count) }
+        and packing.is_packing_of(words, key, value, hash)
+    }
+  }
+
   for at, word in words {
     if word != packing.word_at(at, key, value, hash) { return none }
   }

@@ -34,6 +34,7 @@ pub fn word_at(at: WordIndex, key: [u8], value: [u8], hash: u64) -> Residue {
   start = (at - header_words) * bytes_per_word
   low = window(value, start)
   high = window(key, start - value.size)
+  prove low.size + high.size <= bytes_per_word  // So the marker is below the modulus.
   marker = u64(1) << (8 * (low.size + high.size))
   Int(low.load_le64_padded() | (high.load_le64_padded() << (8 * low.size)) | marker)
 }
@@ -48,7 +49,7 @@ fn window(bytes: [u8], start: Int) -> [u8] {
 // Returns the key and the value that these words would hold if they were a single entry's. Words
 // that are a mixture of entries give none or nonsense, so the caller has to check the result.
 pub fn unpack(words: [Residue], value_size: Width) -> (List<u8>, List<u8>)? {
-  require words.size >= header_words
+  require header_words <= words.size < 1 << 23
   spec body = words[header_words..]
   claim (result is not none)
     == (body.all(has_marker) and body.flat_map(bytes_in).size >= value_size)
@@ -59,6 +60,7 @@ pub fn unpack(words: [Residue], value_size: Width) -> (List<u8>, List<u8>)? {
   var contents = List<u8>()
   for done, word in words[header_words..] {
     invariant body[..done].all(has_marker) and contents == body[..done].flat_map(bytes_in)
+    invariant contents.size <= done * bytes_per_word  // So it can't outgrow a list.
 
     marker_at = u64(word).bit_width() - 1
     if marker_at < 0 or marker_at % 8 != 0 { return none }

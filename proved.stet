@@ -1,8 +1,8 @@
 // The laws that take several calls to state. Each makes the real calls, for any table and entries.
-// This file has no "pub module" line, so the package's users can't import it.
+// This file has no "pub module" line, so the package's users can't import it. But it uses only
+// public names, so they can claim any of these laws in the same way.
 
-import ./iblt { BadEntry, CellCount, Estimator, Extension, Format, Table }
-import ./residue { reduced }
+import ./iblt { BadEntry, CellCount, Estimator, Extension, Format, Table, reduced }
 
 pub data Change { key: List<u8>, value: List<u8>, is_removal: Bool }
 
@@ -196,7 +196,7 @@ pub fn one_difference_is_estimated_exactly(before: Estimator, key: [u8], value: 
   after.add(key, value)
 
   // The entry's own counter is the only one that has moved.
-  spec moved = iblt.pull_of(before.seed, key, value).0
+  spec moved = iblt.counter_of(before.seed, key, value)
   prove every at in 0..before.all_counters().size {
     after.squared_gap(before, at) == before.squared_gap(after, at)
       and after.squared_gap(before, at) == if at == moved { 1 } else { 0 }
@@ -205,10 +205,12 @@ pub fn one_difference_is_estimated_exactly(before: Estimator, key: [u8], value: 
   before.estimate(before) == 0 and after.estimate(before) == 1 and before.estimate(after) == 1
 }
 
-pub proof fn what_is_sent_arrives(table: Table, estimator: Estimator, extension: Extension) {
-  claim Table.from_bytes(table.to_bytes()) == table
-  claim Estimator.from_bytes(estimator.to_bytes()) == estimator
-  claim Extension.from_bytes(extension.to_bytes()) == extension
+pub fn what_is_sent_arrives(table: Table, estimator: Estimator, extension: Extension) -> Bool {
+  claim succeeds and result
+
+  Table.from_bytes(table.to_bytes()) == table
+    and Estimator.from_bytes(estimator.to_bytes()) == estimator
+    and Extension.from_bytes(extension.to_bytes()) == extension
 }
 
 fn table_after(format: Format, cell_count: CellCount, changes: [Change]) -> Table fails BadEntry {

@@ -14,9 +14,14 @@ pub fn quarters_agree(words: [Residue], cell_count: CellCount, width: WordIndex)
 
   for column in 0..width {
     first = add_up(words, width, column, 0, cell_count / 4)
+
+    // Each total is matched to its quarter here, which would otherwise take a long search.
+    prove first == quarter_total(words, cell_count, width, column, 0)
     for quarter in 1..4 {
       (from, to) = (cell_count * quarter / 4, cell_count * (quarter + 1) / 4)
-      if add_up(words, width, column, from, to) != first { return false }
+      total = add_up(words, width, column, from, to)
+      prove total == quarter_total(words, cell_count, width, column, quarter)  // Likewise.
+      if total != first { return false }
     }
   }
 

@@ -1,20 +1,6 @@
-// The terms and lemmas for the proofs in by_key.stet.
+// The lemmas for the proofs in by_key.stet.
 
 part of iblt
-
-spec fn is_stack(entries: [Entry]) -> Bool { entries.sorted((a, b) => a.key > b.key) }
-
-spec fn are_listable(ours: [Entry], theirs: [Entry]) -> Bool {
-  (every entry in ours + theirs { entry.copies >= 1 }) and every our in ours {
-    every their in theirs { our.key != their.key or our.value != their.value }
-  }
-}
-
-spec fn KeyDifference.is_below(self, key: [u8]) -> Bool {
-  (@only_ours + @only_theirs).all(entry => entry.key < key)
-    and @changed.all(changed => changed.key < key)
-    and @repeated.all(repeated => repeated.key < key)
-}
 
 proof fn lone_keys_are_on_one_side(keys: KeyDifference, listed: Difference) {
   require keys.is_grouping_of(listed)

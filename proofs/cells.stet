@@ -79,14 +79,15 @@ proof fn settled_cells_stay_settled(table: Table, is_peeled: [Bool], peeled: Int
   }
 }
 
-internal proof fn shares_belong_to_one_entry(
+pub proof fn shares_belong_to_one_entry(
   table: Table,
   key: [u8],
   value: [u8],
   other_key: [u8],
   other_value: [u8],
 ) {
-  require table.format.fits(key, value), table.format.fits(other_key, other_value)
+  require key.size <= table.format.max_key_size, other_key.size <= table.format.max_key_size
+  require value.size == other_value.size == table.format.value_size
   require every at in 0..table.all_words().size {
     share(table.format, table.cell_count, key, value, at)
       == share(table.format, table.cell_count, other_key, other_value, at)
@@ -124,6 +125,8 @@ proof fn adding_keeps_the_balance(
 ) {
   spec width = format.words_per_cell()
 
+  // A lemma's slices can be longer than real ones, and those have no hash.
+  require key.size <= Size.max_items(), value.size <= Size.max_items()
   require after.size == before.size == cell_count * width
   require every at, word in after {
     word == reduced(before[at] + copies * share(format, cell_count, key, value, at))

@@ -78,4 +78,22 @@ proof fn byte_of_joined(low: u64, high: u64, low_size: Int, high_size: Int, k: I
   spec word = low | (high <<% (8 * low_size)) | (u64(1) << (8 * (low_size + high_size)))
   claim byte_of(word, k)
     == if k < low_size { byte_of(low, k) } else { byte_of(low, k) | byte_of(high, k - low_size) }
+
+  // The word is taken apart an operation at a time, since all at once takes a long search.
+  (shifted, marker) = (high <<% (8 * low_size), u64(1) << (8 * (low_size + high_size)))
+  byte_of_shifted(high, low_size, k)
+  byte_of_shifted(1, low_size + high_size, k)
+  byte_of_union(low, shifted, k)
+  byte_of_union(low | shifted, marker, k)
+}
+
+proof fn byte_of_shifted(word: u64, by_bytes: Int, k: Int) {
+  require 0 <= by_bytes < 8, 0 <= k < 8
+  claim byte_of(word <<% (8 * by_bytes), k)
+    == if k < by_bytes { 0 } else { byte_of(word, k - by_bytes) }
+}
+
+proof fn byte_of_union(a: u64, b: u64, k: Int) {
+  require 0 <= k < 8
+  claim byte_of(a | b, k) == byte_of(a, k) | byte_of(b, k)
 }

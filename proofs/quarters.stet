@@ -56,7 +56,23 @@ proof fn sums_combine(
 
   if from < to {
     sums_combine(combined, a, b, factor, width, column, from, to - 1)
+
+    // The last cell is added by arithmetic alone, which is quicker to prove without the lists.
+    at = (to - 1) * width + column
+    totals_combine(
+      column_sum(combined, width, column, from, to - 1),
+      column_sum(a, width, column, from, to - 1),
+      column_sum(b, width, column, from, to - 1),
+      a.get(at) else 0,
+      b.get(at) else 0,
+      factor,
+    )
   }
+}
+
+proof fn totals_combine(total: Int, a_total: Int, b_total: Int, a: Int, b: Int, factor: Int) {
+  require reduced(total) == reduced(a_total + factor * b_total)
+  claim reduced(total + reduced(a + factor * b)) == reduced(a_total + a + factor * (b_total + b))
 }
 
 // The words of a table that holds just one entry, whose own words are `entry`.

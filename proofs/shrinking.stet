@@ -2,13 +2,13 @@
 
 part of iblt
 
-internal proof fn empty_shrinks_to_empty(small: Table, kept: Table) {
+pub proof fn empty_shrinks_to_empty(small: Table, kept: Table) {
   require small.format == kept.format, is_size_of(small.cell_count, kept.cell_count)
   require small.is_empty(), kept.is_empty()
   claim small.is_shrunk_from(kept)
 }
 
-internal proof fn changes_keep_a_copy(
+pub proof fn changes_keep_a_copy(
   small: Table,
   kept: Table,
   small_before: Table,
@@ -17,6 +17,8 @@ internal proof fn changes_keep_a_copy(
   value: [u8],
   copies: Int,
 ) {
+  // A lemma's slices can be longer than real ones, and those have no hash.
+  require key.size <= Size.max_items(), value.size <= Size.max_items()
   require small_before.is_shrunk_from(kept_before)
   require small.has_gained(small_before, key, value, copies),
     kept.has_gained(kept_before, key, value, copies)
@@ -39,7 +41,7 @@ internal proof fn changes_keep_a_copy(
   )
 }
 
-internal proof fn subtracting_keeps_a_copy(
+pub proof fn subtracting_keeps_a_copy(
   small: Table,
   whole: Table,
   our_copy: Table,
@@ -73,7 +75,7 @@ internal proof fn subtracting_keeps_a_copy(
   )
 }
 
-internal proof fn copy_of_a_copy(smaller: Table, larger: Table, kept: Table) {
+pub proof fn copy_of_a_copy(smaller: Table, larger: Table, kept: Table) {
   require smaller.is_shrunk_from(kept), larger.is_shrunk_from(kept)
   require is_step_of(smaller.cell_count, larger.cell_count, kept.cell_count)
   claim smaller.is_shrunk_from(larger)
@@ -90,12 +92,7 @@ internal proof fn copy_of_a_copy(smaller: Table, larger: Table, kept: Table) {
   )
 }
 
-internal proof fn both_parts_decide_a_table(
-  a: Table,
-  b: Table,
-  smaller: Table,
-  extension: Extension,
-) {
+pub proof fn both_parts_decide_a_table(a: Table, b: Table, smaller: Table, extension: Extension) {
   require smaller.cell_count == extension.from, smaller.is_shrunk_from(a), smaller.is_shrunk_from(b)
   require extension.is_extra_of(a), extension.is_extra_of(b)
   claim a == b

@@ -4,7 +4,7 @@
 
 part of iblt
 
-internal proof fn opposite_tables_list_alike_by_key(one: Table, other: Table) {
+pub proof fn opposite_tables_list_alike_by_key(one: Table, other: Table) {
   require one.is_opposite_of(other)
   require one.list_by_key() returns _, other.list_by_key() returns _
   claim one.list_by_key() == other.list_by_key().swapped()
@@ -17,7 +17,7 @@ internal proof fn opposite_tables_list_alike_by_key(one: Table, other: Table) {
   }
 }
 
-internal spec fn Table.is_opposite_of(self, other: Table) -> Bool {
+pub spec fn Table.is_opposite_of(self, other: Table) -> Bool {
   @is_like(other) and every at, word in @words { word == reduced(-other.words[at]) }
 }
 

@@ -39,6 +39,7 @@ END
 
 # Publishing passes even if claims aren't proved for importers, so it's the report that counts.
 stet publish "$work/published" iblt 1.0.0 > "$work/report" 2>&1 || status=1
+rm -f package.proved  # That's the record of this trial version.
 if grep -q 'will assume its claims' "$work/report" && ! grep -q 'error:\|warning:' "$work/report"
 then
   echo 'published'
