@@ -9,6 +9,9 @@ const kept_cells = 221_760
 // Each record has a name, and a version that goes up when it's edited.
 type Device { versions: Map<Text, u32>, table: Table, estimator: Estimator }
 
+// What the laptop asks for when the phone's copy is too small. The numbers are of cells.
+type Retry = extension(Int, Int) | whole_table(Int)
+
 // Even the kept tables can't list the difference, so it's time to send the records themselves.
 data TooFarApart {}
 
@@ -59,21 +62,38 @@ fn send_reply(phone: Device, request: [u8]) -> List<u8> {
   reply
 }
 
-// The laptop lists the difference, and asks for more cells for as long as that's incomplete.
-fn find_difference(laptop: Device, phone: Device, reply: [u8]) -> KeyDifference {
-  var received = Table.from_bytes(reply)
-  loop {
-    if laptop.minus(received).list_by_key() is :complete(difference) { return difference }
-
-    next = laptop.table.size_after(received.cell_count) else fail TooFarApart {}
-    more = phone.table.extension(received.cell_count, next).to_bytes()
-    Console.print("that's too small, so the phone extends it to {next} cells in {more.size} bytes")
-    received = received.joined(Extension.from_bytes(more)) catch iblt.OtherContents(_) {
-      whole = phone.table.shrunk_to(next).to_bytes()
-      Console.print("the phone's records have changed, so it sends all {next} cells instead")
-      Table.from_bytes(whole)
+// The phone answers a retry.
+fn send_more(phone: Device, retry: Retry) -> List<u8> {
+  match retry {
+    :extension(from, to) => {
+      more = phone.table.extension(from, to).to_bytes()
+      Console.print("that's too small, so the phone extends it to {to} cells in {more.size} bytes")
+      more
+    }
+    :whole_table(size) => {
+      whole = phone.table.shrunk_to(size).to_bytes()
+      Console.print("the phone's records have changed, so it sends all {size} cells instead")
+      whole
     }
   }
+}
+
+// Lists the difference, and asks for more cells for as long as that's incomplete.
+fn Device.list_against<E>(self, reply: [u8], ask: fn(Retry) -> List<u8> fails E) -> KeyDifference {
+  var received = Table.from_bytes(reply)
+  loop {
+    if @minus(received).list_by_key() is :complete(difference) { return difference }
+
+    next = @table.size_after(received.cell_count) else fail TooFarApart {}
+    more = ask(:extension(received.cell_count, next))
+    received = received.joined(Extension.from_bytes(more)) catch iblt.OtherContents(_) {
+      Table.from_bytes(ask(:whole_table(next)))
+    }
+  }
+}
+
+fn find_difference(laptop: Device, phone: Device, reply: [u8]) -> KeyDifference {
+  laptop.list_against(reply, retry => send_more(phone, retry))
 }
 
 fn print_entries(side: Str, entries: [Entry]) {

@@ -1,0 +1,84 @@
+// README.md's example of keeping one table. test/kept_example.sh checks that it's the same.
+
+import iblt { Difference, Entry, Estimator, Extension, Format, OtherContents, Table, TooDifferent }
+import ./helpers { estimator_of, in_order, numbered_format, records, table_of }
+
+type Kept { table: Table, estimator: Estimator }
+
+fn Kept.new(format: Format) -> Kept {
+  Kept { table: Table.new(format, 221_760), estimator: Estimator.new(format.seed) }
+}
+
+// Call this for each new record, and `remove` on both for each that's deleted or replaced.
+fn Kept.add(edit self, key: [u8], value: [u8]) {
+  @table.add(key, value)
+  @estimator.add(key, value)
+}
+
+// Returns none if even the kept tables are too small.
+fn find_difference(ours: Kept, theirs: Kept) -> Difference? {
+  // 1. We send our estimator, and they reply with a copy that should be large enough.
+  request = Estimator.from_bytes(ours.estimator.to_bytes())
+  whole = theirs.table.cell_count
+  suggested = theirs.estimator.suggest_cells(request, whole) catch TooDifferent(_) { return none }
+  size = try theirs.table.size_for(suggested)
+  ours.list_against(theirs.table.shrunk_to(size).to_bytes(), retry => theirs.answer(retry))
+}
+
+// What we ask for when their copy is too small. The numbers are of cells.
+type Retry = extension(Int, Int) | whole_table(Int)
+
+fn Kept.answer(self, retry: Retry) -> List<u8> {
+  match retry {
+    :extension(from, to) => @table.extension(from, to).to_bytes()
+    :whole_table(size) => @table.shrunk_to(size).to_bytes()
+  }
+}
+
+// `ask` sends a retry to the other device, and returns its answer.
+fn Kept.list_against<E>(self, reply: [u8], ask: fn(Retry) -> List<u8> fails E) -> Difference? {
+  var received = Table.from_bytes(reply)
+  loop {
+    // 2. We subtract their copy from our own of that size.
+    listing = @table.shrunk_to(received.cell_count).minus(received).list()
+    if listing is :complete(difference) { return difference }
+
+    // 3. That was too small, so we ask for an extension, and join it to what they sent.
+    next = try @table.size_after(received.cell_count)
+    more = ask(:extension(received.cell_count, next))
+    received = received.joined(Extension.from_bytes(more)) catch OtherContents(_) {
+      // 4. Their records have changed since, so we ask for a whole table.
+      Table.from_bytes(ask(:whole_table(next)))
+    }
+  }
+}
+
+// The example ends here.
+
+fn kept_of(entries: [Entry]) -> Kept {
+  var kept = Kept.new(numbered_format(1))
+  for entry in entries { kept.add(entry.key, entry.value) }
+  kept
+}
+
+test "a sync lists what differs" {
+  found = find_difference(kept_of(records(0, 1000)), kept_of(records(5, 1010)))
+  expect found.map(in_order) == Difference { ours: records(0, 5), theirs: records(1000, 1010) }
+}
+
+test "a copy that's too small is extended, or replaced if their records have changed" {
+  (ours, theirs) = (kept_of(records(0, 100)), kept_of(records(50, 150)))
+  (first, expected) = each(
+    (records(50, 150), [Retry.extension(48, 96), :extension(96, 192)].list()),
+    (records(50, 149), [Retry.extension(48, 96), :whole_table(96), :extension(96, 192)].list()),
+  )
+
+  var asked = List<Retry>()
+  found = ours.list_against(table_of(numbered_format(1), 48, first).to_bytes(), retry => {
+    asked.push(retry)
+    theirs.answer(retry)
+  })
+
+  expect found.map(in_order) == Difference { ours: records(0, 50), theirs: records(100, 150) }
+  expect asked == expected
+}
