@@ -53,6 +53,15 @@ test "a sync stops if a table holds a name twice" {
   expect laptop == Device.new(1)
 }
 
+test "notes that are too many for a suggestion are synced from the whole kept table" {
+  set_time_limit(120s)
+  var laptop = Device.new(1), phone = Device.new(1)
+  for number in 0..160_000 { laptop.save("note-{number}", 1) }
+  notes = copy laptop.versions
+  finish_sync(edit laptop, edit phone, send_reply(phone, send_request(laptop)))
+  expect laptop == phone and phone.versions == notes
+}
+
 test "a sync gives up if even the kept tables are too small" {
   var laptop = Device.new(1)
   phone = Device.new(1)

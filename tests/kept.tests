@@ -61,6 +61,13 @@ fn kept_of(entries: [Entry]) -> Kept {
   kept
 }
 
+fn kept_in(cell_count: Int, seed: Int, entries: [Entry]) -> Kept {
+  Kept {
+    table: table_of(numbered_format(seed), cell_count, entries),
+    estimator: estimator_of(seed, entries),
+  }
+}
+
 test "a sync lists what differs" {
   found = find_difference(kept_of(records(0, 1000)), kept_of(records(5, 1010)))
   expect found.map(in_order) == Difference { ours: records(0, 5), theirs: records(1000, 1010) }
@@ -81,4 +88,24 @@ test "a copy that's too small is extended, or replaced if their records have cha
 
   expect found.map(in_order) == Difference { ours: records(0, 50), theirs: records(100, 150) }
   expect asked == expected
+}
+
+test "a difference that's too large for a suggestion is listed from the whole kept tables" {
+  set_time_limit(120s)
+  ours = kept_of(records(0, 1_000_000))
+  expect find_difference(ours, kept_of(records(75_000, 1_075_000))).map(in_order)
+    == Difference { ours: records(0, 75_000), theirs: records(1_000_000, 1_075_000) }
+  expect find_difference(ours, kept_of(records(100_000, 1_100_000))) is none
+}
+
+test "many copies of one entry are listed, though the estimate is the square of their number" {
+  [seventh] = records(7, 8) else panic("there's one record")
+  ours = kept_of(records(0, 100) + List.filled(380, seventh))
+  expect find_difference(ours, kept_of(records(0, 100)))
+    == Difference { ours: [Entry { ..seventh, copies: 380 }] }
+}
+
+test "kept tables that are smaller than any suggestion still sync" {
+  expect find_difference(kept_in(24, 1, records(0, 100)), kept_in(24, 1, records(1, 101)))
+    == Difference { ours: records(0, 1), theirs: records(100, 101) }
 }
