@@ -62,6 +62,28 @@ test "notes that are too many for a suggestion are synced from the whole kept ta
   expect laptop == phone and phone.versions == notes
 }
 
+type Few = Int where 0 <= it <= 200
+
+fn device_of(cell_count: Int, prefix: Str, count: Int) -> Device {
+  var device = Device.new(1)
+  device.table = Table.new(device.table.format, cell_count)
+  for number in 0..count { device.save("{prefix}-{number}", 1) }
+  device
+}
+
+test "a sync lists whatever the whole kept tables can, and gives up only if they can't" (
+  notes: Few,
+  photos: Few,
+) {
+  cell_count = each(4, 24, 48, 97, 240, 480)
+  (laptop, phone) = (device_of(cell_count, "note", notes), device_of(cell_count, "photo", photos))
+  reply = send_reply(phone, send_request(laptop))
+  match laptop.minus(phone.table).list_by_key() {
+    :complete(difference) => expect find_difference(laptop, phone, reply) == difference
+    :incomplete(_) => expect find_difference(laptop, phone, reply) fails TooFarApart {}
+  }
+}
+
 test "a sync gives up if even the kept tables are too small" {
   var laptop = Device.new(1)
   phone = Device.new(1)

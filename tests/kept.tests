@@ -109,3 +109,22 @@ test "kept tables that are smaller than any suggestion still sync" {
   expect find_difference(kept_in(24, 1, records(0, 100)), kept_in(24, 1, records(1, 101)))
     == Difference { ours: records(0, 1), theirs: records(100, 101) }
 }
+
+type Few = Int where 0 <= it <= 200
+
+test "a sync lists whatever the whole kept tables can, and gives up only if they can't" (
+  seed: u16,
+  only_ours: Few,
+  only_theirs: Few,
+  extra_copies: Few,
+) {
+  cell_count = each(4, 24, 48, 97, 240, 480)
+  copies = List.filled(extra_copies, records(0, 1)[0])
+  ours = kept_in(cell_count, seed, records(0, 10 + only_ours) + copies)
+  theirs = kept_in(cell_count, seed, records(0, 10) + records(1000, 1000 + only_theirs))
+  found = find_difference(ours, theirs)
+  match ours.table.minus(theirs.table).list() {
+    :complete(difference) => expect found.map(in_order) == in_order(difference)
+    :incomplete(_) => expect found is none
+  }
+}
