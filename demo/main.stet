@@ -53,10 +53,12 @@ fn send_request(laptop: Device) -> List<u8> {
   request
 }
 
-// The phone replies with a copy of its table that should be large enough.
+// The phone replies with a copy of its table that should be large enough. If the estimate is too
+// high for any copy, the whole table may still do.
 fn send_reply(phone: Device, request: [u8]) -> List<u8> {
-  suggested = phone.estimator.suggest_cells(Estimator.from_bytes(request), kept_cells)
-  cell_count = phone.table.size_for(suggested) else fail TooFarApart {}
+  (theirs, whole) = (Estimator.from_bytes(request), phone.table.cell_count)
+  suggested = phone.estimator.suggest_cells(theirs, whole) catch iblt.TooDifferent(_) { whole }
+  cell_count = phone.table.size_for(suggested) else whole
   reply = phone.table.shrunk_to(cell_count).to_bytes()
   Console.print("the phone sends a table of {cell_count} cells in {reply.size} bytes")
   reply

@@ -15,13 +15,14 @@ fn Kept.add(edit self, key: [u8], value: [u8]) {
   @estimator.add(key, value)
 }
 
-// Returns none if even the kept tables are too small.
+// Returns none only if the whole kept tables were tried, and their listing is incomplete.
 fn find_difference(ours: Kept, theirs: Kept) -> Difference? {
-  // 1. We send our estimator, and they reply with a copy that should be large enough.
+  // 1. We send our estimator, and they reply with a copy that should be large enough. If the
+  // estimate is too high for any copy, the whole table may still do.
   request = Estimator.from_bytes(ours.estimator.to_bytes())
   whole = theirs.table.cell_count
-  suggested = theirs.estimator.suggest_cells(request, whole) catch TooDifferent(_) { return none }
-  size = try theirs.table.size_for(suggested)
+  suggested = theirs.estimator.suggest_cells(request, whole) catch TooDifferent(_) { whole }
+  size = theirs.table.size_for(suggested) else whole
   ours.list_against(theirs.table.shrunk_to(size).to_bytes(), retry => theirs.answer(retry))
 }
 
