@@ -92,6 +92,19 @@ test "a sync gives up if even the kept tables are too small" {
   expect find_difference(laptop, phone, reply) fails TooFarApart {}
 }
 
+test "a sync fails if a retry is answered with the first copy again, and asks for no more" {
+  (phone, changed) = (device_of(kept_cells, "photo", 500), device_of(kept_cells, "photo", 501))
+  first = phone.table.shrunk_to(48).to_bytes()
+  var asked = List<Retry>()
+  expect Device.new(1).list_against(first, retry => {
+    asked.push(retry)
+    expect asked.size <= 2
+    if retry is :extension(_, _) { send_more(changed, retry) } else { first }
+  }) fails _
+
+  expect asked == [:extension(48, 96), :whole_table(96)]
+}
+
 // A table of as many cells in our format would take 2 TB.
 test "a table of another format or size is refused, and none of ours is made to match it" {
   narrow = Format { max_key_size: 0, value_size: 0, seed: 1 }

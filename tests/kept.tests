@@ -129,3 +129,25 @@ test "a sync lists whatever the whole kept tables can, and gives up only if they
     :incomplete(_) => expect found is none
   }
 }
+
+test "a sync fails if a retry is answered with the first copy again, and asks for no more" {
+  (theirs, changed) = (kept_of(records(500, 1500)), kept_of(records(500, 1501)))
+  first = theirs.table.shrunk_to(48).to_bytes()
+  var asked = List<Retry>()
+  expect kept_of(records(0, 1000)).list_against(first, retry => {
+    asked.push(retry)
+    expect asked.size <= 2
+    if retry is :extension(_, _) { changed.answer(retry) } else { first }
+  }) fails _
+
+  expect asked == [:extension(48, 96), :whole_table(96)]
+}
+
+test "a sync goes on if that retry is answered with the size that was asked for" {
+  (theirs, changed) = (kept_of(records(500, 1500)), kept_of(records(500, 1501)))
+  found = kept_of(records(0, 1000)).list_against(theirs.table.shrunk_to(48).to_bytes(), retry => {
+    if retry is :extension(48, 96) { changed.answer(retry) } else { theirs.answer(retry) }
+  })
+
+  expect found.map(in_order) == Difference { ours: records(0, 500), theirs: records(1000, 1500) }
+}
