@@ -1,4 +1,5 @@
 import system { FakeStdout }
+import /tests/helpers { Move }
 
 test "the devices agree after two syncs, of which the second needs an extension" {
   var stdout = FakeStdout.new()
@@ -103,6 +104,43 @@ test "a sync fails if a retry is answered with the first copy again, and asks fo
   }) fails _
 
   expect asked == [:extension(48, 96), :whole_table(96)]
+}
+
+test "whatever a peer sends, each round tries more cells, and only a wrong size fails" (
+  notes: Few,
+  moves: List<Move>,
+) {
+  laptop = device_of(192, "note", notes)
+  var phone = device_of(192, "photo", 0), asks = 0, tried = 0, sent = 4, was_wrong = false
+  _ = laptop.list_against(phone.table.shrunk_to(sent).to_bytes(), retry => {
+    expect not was_wrong
+    move = moves.get(asks) else Move {}
+    asks += 1
+    if move.has_changed { phone.save("photo-{asks}", 1) }
+    match retry {
+      :extension(from, to) => {
+        expect from > tried
+        (tried, sent) = (from, move.extension_size(from, to))
+        phone.table.extension(from, sent).to_bytes()
+      }
+      :whole_table(size) => {
+        sent = move.table_size(size)
+        was_wrong = sent != size
+        phone.table_in(sent).to_bytes()
+      }
+    }
+  }) catch e {
+    expect if e is TooFarApart(_) { sent == 192 and not was_wrong } else { was_wrong }
+    return
+  }
+
+  expect not was_wrong
+}
+
+fn Device.table_in(self, cell_count: Int) -> Table {
+  var table = Table.new(@table.format, cell_count)
+  for name, version in @versions { table.add(name, version.be_bytes()) }
+  table
 }
 
 // A table of as many cells in our format would take 2 TB.

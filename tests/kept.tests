@@ -1,7 +1,7 @@
 // README.md's example of keeping one table. test/kept_example.sh checks that it's the same.
 
 import iblt { Difference, Entry, Estimator, Extension, Format, OtherContents, Table, TooDifferent }
-import ./helpers { estimator_of, in_order, numbered_format, records, table_of }
+import ./helpers { Move, estimator_of, in_order, numbered_format, records, table_of }
 
 type Kept { table: Table, estimator: Estimator }
 
@@ -150,4 +150,36 @@ test "a sync goes on if that retry is answered with the size that was asked for"
   })
 
   expect found.map(in_order) == Difference { ours: records(0, 500), theirs: records(1000, 1500) }
+}
+
+test "whatever a peer sends, each round tries more cells, and only a wrong size fails" (
+  only_ours: Few,
+  moves: List<Move>,
+) {
+  ours = kept_in(192, 1, records(0, only_ours))
+  var theirs = kept_in(192, 1, []), asks = 0, tried = 0, sent = 4, was_wrong = false
+  found = ours.list_against(theirs.answer(:whole_table(sent)), retry => {
+    expect not was_wrong
+    move = moves.get(asks) else Move {}
+    asks += 1
+    if move.has_changed { theirs.add("{asks}", "new!") }
+    match retry {
+      :extension(from, to) => {
+        expect from > tried
+        (tried, sent) = (from, move.extension_size(from, to))
+        theirs.answer(:extension(from, sent))
+      }
+      :whole_table(size) => {
+        sent = move.table_size(size)
+        was_wrong = sent != size
+        if was_wrong { Table.new(ours.table.format, sent).to_bytes() } else { theirs.answer(retry) }
+      }
+    }
+  }) catch _ {
+    expect was_wrong
+    return
+  }
+
+  expect not was_wrong
+  expect found is not none or sent == 192
 }
