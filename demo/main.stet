@@ -15,6 +15,9 @@ type Retry = extension(Int, Int) | whole_table(Int)
 // Even the kept tables can't list the difference, so it's time to send the records themselves.
 data TooFarApart {}
 
+// A retry was answered with a whole table that has another number of cells.
+data WrongSize { asked_for: Int, sent: Int }
+
 // Each device holds a name once, so a table that repeats one no longer matches its records.
 data HeldTwice { name: Text }
 
@@ -89,7 +92,10 @@ fn Device.list_against<E>(self, reply: [u8], ask: fn(Retry) -> List<u8> fails E)
     next = @table.size_after(received.cell_count) else fail TooFarApart {}
     more = ask(:extension(received.cell_count, next))
     received = received.joined(Extension.from_bytes(more)) catch iblt.OtherContents(_) {
-      Table.from_bytes(ask(:whole_table(next)))
+      // If we took a table of any size, the other device could keep us here for ever.
+      table = Table.from_bytes(ask(:whole_table(next)))
+      if table.cell_count != next { fail WrongSize { asked_for: next, sent: table.cell_count } }
+      table
     }
   }
 }

@@ -101,7 +101,7 @@ test "a sync fails if a retry is answered with the first copy again, and asks fo
     asked.push(retry)
     expect asked.size <= 2
     if retry is :extension(_, _) { send_more(changed, retry) } else { first }
-  }) fails _
+  }) fails WrongSize { asked_for: 96, sent: 48 }
 
   expect asked == [:extension(48, 96), :whole_table(96)]
 }

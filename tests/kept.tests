@@ -29,6 +29,9 @@ fn find_difference(ours: Kept, theirs: Kept) -> Difference? {
 // What we ask for when their copy is too small. The numbers are of cells.
 type Retry = extension(Int, Int) | whole_table(Int)
 
+// They answered with a whole table that has another number of cells.
+data WrongSize { asked_for: Int, sent: Int }
+
 fn Kept.answer(self, retry: Retry) -> List<u8> {
   match retry {
     :extension(from, to) => @table.extension(from, to).to_bytes()
@@ -48,8 +51,11 @@ fn Kept.list_against<E>(self, reply: [u8], ask: fn(Retry) -> List<u8> fails E) -
     next = try @table.size_after(received.cell_count)
     more = ask(:extension(received.cell_count, next))
     received = received.joined(Extension.from_bytes(more)) catch OtherContents(_) {
-      // 4. Their records have changed since, so we ask for a whole table.
-      Table.from_bytes(ask(:whole_table(next)))
+      // 4. Their records have changed since, so we ask for a whole table. If we took one of any
+      // size, they could keep us here for ever.
+      table = Table.from_bytes(ask(:whole_table(next)))
+      if table.cell_count != next { fail WrongSize { asked_for: next, sent: table.cell_count } }
+      table
     }
   }
 }
@@ -138,7 +144,7 @@ test "a sync fails if a retry is answered with the first copy again, and asks fo
     asked.push(retry)
     expect asked.size <= 2
     if retry is :extension(_, _) { changed.answer(retry) } else { first }
-  }) fails _
+  }) fails WrongSize { asked_for: 96, sent: 48 }
 
   expect asked == [:extension(48, 96), :whole_table(96)]
 }
