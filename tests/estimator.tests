@@ -37,6 +37,25 @@ test "copies are forgotten when their number wraps a counter, but the table stil
   expect ours.suggest_cells(Estimator.new(1), 1000) >= iblt.cells_for(1)
 }
 
+// Each key's copies move one counter as far as it can go, and so add 2^30 to the estimate.
+fn far_estimator(keys: [Str]) -> Estimator {
+  var estimator = Estimator.new(1)
+  for key in keys {
+    for _ in 0..32_768 { estimator.add(key, "") }
+  }
+
+  estimator
+}
+
+test "an estimate above 3 billion is given as 3 billion, and can be turned into cells" {
+  (ours, theirs) = (Estimator.new(1), far_estimator(["a", "b", "c"]))
+  cells = iblt.cells_for(ours.estimate(theirs))
+  expect ours.estimate(theirs) == 3_000_000_000 and cells == 3_900_383_405
+  expect Table.new(numbered_format(1), 221_760).size_for(cells) is none
+  expect ours.suggest_cells(theirs, each(48, 221_760, (1 << 32) - 1)) fails TooDifferent { .. }
+  expect ours.estimate(far_estimator(["a", "b"])) == 2_147_483_648
+}
+
 test "the estimate is within 15%, and the suggested table lists the difference" {
   (size, seed) = (each(20, 300, 4000), each(0..4))
   (ours, theirs) = (numbered_range(0, size), numbered_range(size / 2, size * 3 / 2))
