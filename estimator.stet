@@ -49,7 +49,7 @@ pub fn Estimator.remove(edit self, key: [u8], value: [u8]) {
 
 // Returns about how many entries only one side has. Even 0 is only an estimate, so it takes a table
 // to show that the sides agree. An entry that one side has n more copies of counts as n * n.
-pub fn Estimator.estimate(self, theirs: Estimator) -> Size fails Mismatch {
+pub fn Estimator.estimate(self, theirs: Estimator) -> DifferenceSize fails Mismatch {
   claim succeeds == (@seed == theirs.seed)
   claim if succeeds { result == @squared_distance(theirs) }
 

@@ -29,7 +29,7 @@ fn use_estimator(sent: [u8], more: [u8]) {
   ours.add(sent, more)
   ours.remove(more, sent)
   theirs = Estimator.from_bytes(sent)
-  Console.print("{ours.estimate(theirs)} {ours.suggest_cells(theirs, 1000)}")
+  Console.print("{iblt.cells_for(ours.estimate(theirs))} {ours.suggest_cells(theirs, 1000)}")
   Console.print("{ours.to_bytes().size}")
 }
 
