@@ -49,9 +49,12 @@ pub fn Estimator.remove(edit self, key: [u8], value: [u8]) {
 
 // Returns about how many entries only one side has. Even 0 is only an estimate, so it takes a table
 // to show that the sides agree. An entry that one side has n more copies of counts as n * n.
+//
+// An estimate above 3 billion is given as 3 billion, so `cells_for` takes any of them. But the
+// other device decides it, so bound that number of cells before you make a table of it.
 pub fn Estimator.estimate(self, theirs: Estimator) -> DifferenceSize fails Mismatch {
   claim succeeds == (@seed == theirs.seed)
-  claim if succeeds { result == @squared_distance(theirs) }
+  claim if succeeds { result == min(@squared_distance(theirs), 3_000_000_000) }
 
   if @seed != theirs.seed { fail :seed }
 
@@ -63,7 +66,7 @@ pub fn Estimator.estimate(self, theirs: Estimator) -> DifferenceSize fails Misma
     total += distance * distance
   }
 
-  total
+  min(total, max_difference_size)
 }
 
 // Returns a number of cells that will list the difference about 999 times in 1,000, or more often.

@@ -151,7 +151,7 @@ test "counters that wrap give the same estimate" {
 test "the most distant estimator that can be forged is too different for any table" {
   forged = Estimator { seed: 1, counters: [0x8000; counter_count] }
   expect Estimator.new(1).suggest_cells(forged, (1 << 32) - 1) fails TooDifferent {
-    estimate: 0x100_0000_0000,
+    estimate: 3_000_000_000,
     ..,
   }
 }

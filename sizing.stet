@@ -2,8 +2,11 @@
 
 part of iblt
 
-// A number of entries to list. The limit is about as many as the largest table can.
-pub type DifferenceSize = Int where 0 <= it <= 3_000_000_000
+// This is about as many entries as the largest table can list.
+const max_difference_size = 3_000_000_000
+
+// A number of entries to list, from 0 to 3 billion.
+pub type DifferenceSize = Int where 0 <= it <= max_difference_size
 
 // Returns a number of cells that will list this many entries for more than 999 seeds in 1,000.
 // Count the entries of both sides, so a changed value counts twice.
