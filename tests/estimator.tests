@@ -1,7 +1,9 @@
 import codec
 import iblt { Estimator, Malformed, Table, TooDifferent }
 import sha256
-import ./helpers { estimator_of, numbered_format, numbered_range, table_of, with_right_checksum }
+import ./helpers {
+  estimator_of, numbered_format, numbered_range, records, table_of, with_right_checksum,
+}
 
 test "shared entries count for nothing, and a changed value counts twice" {
   var ours = estimator_of(1, numbered_range(0, 3000))
@@ -88,6 +90,29 @@ test "a suggestion may reach the caller's limit, but not pass it" {
   cells = ours.suggest_cells(theirs, 1000)
   expect ours.suggest_cells(theirs, cells) == cells
   expect ours.suggest_cells(theirs, cells - 1) fails TooDifferent { estimate: 10, .. }
+}
+
+// Returns the number of cells that's suggested, or the message of the refusal.
+fn suggestion(ours: Estimator, theirs: Estimator, max_cells: Int) -> Text {
+  cells = ours.suggest_cells(theirs, max_cells) catch TooDifferent(refusal) { return "{refusal}" }
+  "{cells}"
+}
+
+test "a limit below 48 cells is refused, and the message gives that minimum" {
+  limit = each(-1, 0, 3, 10, 47)
+  expect suggestion(Estimator.new(1), Estimator.new(1), limit)
+    == "a suggestion takes at least 48 cells, which is too many for a max_cells of {limit}"
+}
+
+test "equal estimators get 48 cells, however high the limit is" {
+  expect suggestion(Estimator.new(1), Estimator.new(1), each(48, 1 << 32, Int.max_value())) == "48"
+}
+
+test "a limit of 48 or more is refused by how many entries differ" {
+  (ours, theirs) = (estimator_of(1, records(0, 100)), Estimator.new(1))
+  expect suggestion(ours, theirs, 1000) == "277"
+  expect suggestion(ours, theirs, 48)
+    == "about 104 entries differ, which is too many for a max_cells of 48"
 }
 
 test "estimators with different seeds can't be compared" {
