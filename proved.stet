@@ -205,6 +205,15 @@ pub fn one_difference_is_estimated_exactly(before: Estimator, key: [u8], value: 
   before.estimate(before) == 0 and after.estimate(before) == 1 and before.estimate(after) == 1
 }
 
+// Equal estimators get the smallest suggestion, so they show which limits are always refused.
+pub fn any_limit_will_do(ours: Estimator, theirs: Estimator, max_cells: Int) -> CellCount {
+  claim never panics
+  claim if succeeds { 48 <= result <= max_cells }
+  claim if ours == theirs and max_cells >= 48 { succeeds and result == 48 }
+
+  ours.suggest_cells(theirs, max_cells)
+}
+
 pub fn what_is_sent_arrives(table: Table, estimator: Estimator, extension: Extension) -> Bool {
   claim succeeds and result
 

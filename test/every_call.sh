@@ -24,18 +24,18 @@ fn use_table(sent: [u8], more: [u8], from: Int, to: Int) {
   Console.print("{table.to_bytes().size} {table.extension(from, to).to_bytes().size}")
 }
 
-fn use_estimator(sent: [u8], more: [u8]) {
+fn use_estimator(sent: [u8], more: [u8], limit: Int) {
   var ours = Estimator.new(1)
   ours.add(sent, more)
   ours.remove(more, sent)
   theirs = Estimator.from_bytes(sent)
-  Console.print("{iblt.cells_for(ours.estimate(theirs))} {ours.suggest_cells(theirs, 1000)}")
+  Console.print("{iblt.cells_for(ours.estimate(theirs))} {ours.suggest_cells(theirs, limit)}")
   Console.print("{ours.to_bytes().size}")
 }
 
 fn main() {
   [sent, more, from, to] = Env.args() else return
   use_table(sent, more, from.to_int() else 0, to.to_int() else 0)
-  use_estimator(sent, more)
+  use_estimator(sent, more, to.to_int() else 0)
 }
 PROGRAM

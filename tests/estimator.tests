@@ -115,6 +115,24 @@ test "a limit of 48 or more is refused by how many entries differ" {
     == "about 104 entries differ, which is too many for a max_cells of 48"
 }
 
+test "any limit gets the same suggestion, or the real reason why not" (
+  entry_count: u8,
+  limit: Int,
+) {
+  (ours, theirs) = (estimator_of(1, records(0, entry_count)), Estimator.new(1))
+  needed = ours.suggest_cells(theirs, 10_000)
+  for max_cells in [limit, limit % 100, limit % 1000] {
+    answer = suggestion(ours, theirs, max_cells)
+    if max_cells >= needed {
+      expect answer == "{needed}"
+    } else if max_cells < 48 {
+      expect answer.starts_with("a suggestion takes at least 48 cells")
+    } else {
+      expect answer.starts_with("about {ours.estimate(theirs)} entries differ")
+    }
+  }
+}
+
 test "estimators with different seeds can't be compared" {
   expect Estimator.new(1).estimate(Estimator.new(2)) fails :seed
   expect Estimator.new(1).suggest_cells(Estimator.new(2), 1000) fails iblt.Mismatch.seed
