@@ -18,12 +18,22 @@ pub Estimator is Equal
 // This is private, or a caller could write and read an estimator without its checksum.
 Estimator is Bytes
 
-// The difference needs more cells than the caller allowed.
-pub data TooDifferent { estimate: Size, max_cells: CellCount }
+// Even equal estimators get this many cells, which is 48, since a suggestion has room for 4 more
+// entries than the estimate.
+const smallest_suggestion = cells_for(4)
+
+// The suggestion would be more cells than the caller allowed.
+pub data TooDifferent { estimate: Size, max_cells: Int }
 
 TooDifferent is Shown {
   fn text(self) -> Text {
-    "about {@estimate} entries differ, which is too many for a max_cells of {@max_cells}"
+    reason = if @max_cells < smallest_suggestion {
+      "a suggestion takes at least {smallest_suggestion} cells"
+    } else {
+      "about {@estimate} entries differ"
+    }
+
+    "{reason}, which is too many for a max_cells of {@max_cells}"
   }
 }
 
@@ -73,7 +83,8 @@ pub fn Estimator.estimate(self, theirs: Estimator) -> DifferenceSize fails Misma
 //
 // The other device decides the estimate, so `max_cells` says how large a table you're willing to
 // make. At about one cell for each of your records, it's cheaper to send the records themselves.
-pub fn Estimator.suggest_cells(self, theirs: Estimator, max_cells: CellCount) -> CellCount
+// But allow at least 48, since no suggestion is below that, and a lower limit is always refused.
+pub fn Estimator.suggest_cells(self, theirs: Estimator, max_cells: Int) -> CellCount
     fails Mismatch | TooDifferent {
   claim if succeeds { result <= max_cells }
 
