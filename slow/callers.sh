@@ -30,6 +30,24 @@ fn main() {
 }
 END
 
+# Whatever a peer sends, a sync can't crash or go on for ever.
+{
+  printf '%s\n' 'must not panic' 'must terminate'
+  readme_example '## Keeping one table'
+  cat <<'END'
+
+fn main() {
+  var ours = Kept.new(Format { max_key_size: 16, value_size: 2, seed: 1 })
+  theirs = copy ours
+  ours.add("ash", "v1")
+  Console.print("{find_difference(ours, theirs) is none}")
+
+  // For all that the prover knows, this peer may send anything.
+  Console.print("{ours.list_against(Random.bytes(999), _ => Random.bytes(999)) is none}")
+}
+END
+} | release_caller 'the kept-table sync' || status=1
+
 # README.md calls each of these laws proved, so a caller has to be able to claim it too.
 {
   printf '%s\n' 'must not panic' 'must terminate'

@@ -43,6 +43,8 @@ fn Kept.answer(self, retry: Retry) -> List<u8> {
 fn Kept.list_against<E>(self, reply: [u8], ask: fn(Retry) -> List<u8> fails E) -> Difference? {
   var received = Table.from_bytes(reply)
   loop {
+    decreases @table.cell_count - received.cell_count
+
     // 2. We subtract their copy from our own of that size.
     listing = @table.shrunk_to(received.cell_count).minus(received).list()
     if listing is :complete(difference) { return difference }
