@@ -1,7 +1,7 @@
 # Notes
 
 ## Open questions about the spec
-- What should an incomplete listing by key say of a key that it found on just one side? The other side's value may be among the missing entries, so "only ours" could be false, and a device that acted on it would insert or delete a record that was only edited. Leaving the key out would break rule 5. So I report its entry as *unpaired*, with its side, and only a complete listing calls a key only ours or only theirs.
+None.
 
 ## Rules that must always hold
 1. Adding an entry and then removing it leaves every cell exactly as it was.
@@ -17,6 +17,9 @@
 11. An extension joins only to exactly the table that it extends, but for a chance of about one in 2^60. A refusal changes nothing.
 12. A listing by key reports no key twice.
 13. Subtracting the other way round swaps ours and theirs in a listing by key, and changes nothing else.
+14. An incomplete listing gives a key that it found on just one side as unpaired, and never as only ours or only theirs.
+15. What README.md calls proved, a program that imports the package can rely on.
+16. A sync always ends, and gives up for size only after the whole kept tables have been tried.
 
 ## Other rules
 - Removing an entry that isn't there is allowed, and it's then listed as theirs.
@@ -30,3 +33,5 @@
 - The same entries, format and sizes give the same bytes in every version that has the checksum, for an extension too, so that different versions can reconcile.
 - Asking for a size with at least a negative number of cells gives the smallest size, as 0 does.
 - Joining gives a new table, and leaves the smaller one as it is. It checks the seed, the entry size, the number of cells and then the contents, and reports the first that differs.
+- A suggestion between estimators with different seeds is refused for the seeds, even if its limit is below 48 too.
+- A sync takes an extension to another size than it asked for, if our kept table can shrink to that size. It still tries more cells than before.
