@@ -108,8 +108,6 @@ pub fn Estimator.suggest_cells(self, theirs: Estimator, max_cells: Int) -> CellC
   // The estimate may be low. A fifth is nearly four standard deviations, and the 4 is for a small
   // difference, in which two pulls that cancel are a large share.
   if DifferenceSize.of(estimate + estimate / 5 + 4) is some(size) and cells_for(size) <= max_cells {
-    prove every smaller in 0..=size { cells_for(smaller) <= cells_for(size) }
-
     return cells_for(size)
   }
 

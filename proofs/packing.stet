@@ -82,7 +82,7 @@ proof fn byte_of_joined(low: u64, high: u64, low_size: Int, high_size: Int, k: I
   // The word is taken apart an operation at a time, since all at once takes a long search.
   (shifted, marker) = (high <<% (8 * low_size), u64(1) << (8 * (low_size + high_size)))
   byte_of_shifted(high, low_size, k)
-  byte_of_shifted(1, low_size + high_size, k)
+  byte_of_shifted(1, low_size + high_size, k)  // The marker is in none of these bytes.
   byte_of_union(low, shifted, k)
   byte_of_union(low | shifted, marker, k)
 }
