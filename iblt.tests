@@ -74,6 +74,17 @@ test "tables that weren't set up alike can't be subtracted" {
   expect ours.minus(Table.new(small, 14)) fails :cell_count
 }
 
+test "a refused subtraction names the seed first, then the entry size, then the number of cells" {
+  format = Format { max_key_size: 8, value_size: 4, seed: 1 }
+  (theirs, message) = each(
+    (format, "the two sides have different numbers of cells"),
+    (Format { ..format, value_size: 5 }, "the two sides have different sizes of key or value"),
+    (Format { ..format, value_size: 5, seed: 2 }, "the two sides have different seeds"),
+  )
+
+  expect Table.new(format, 240).minus(Table.new(theirs, 120)) fails e and "{e}" == message
+}
+
 // Returns a table of one entry and two cells in each quarter, which change places from this quarter
 // on. The quarters still add up, so another device could send it.
 fn misplaced_from(quarter: Int) -> Table {

@@ -2,7 +2,7 @@ import codec
 import iblt {
   ChangedKey, Difference, Entry, Format, KeyDifference, PartialKeyDifference, RepeatedKey, Table,
 }
-import ./helpers { numbered_format, records, table_of }
+import ./helpers { estimator_of, numbered_format, records, table_of }
 
 fn key(number: Int) -> List<u8> { copy u64(number).be_bytes() }
 fn value(number: Int) -> List<u8> { copy u32(number).be_bytes() }
@@ -80,6 +80,24 @@ test "a key with several values or copies on one side is repeated, and isn't pai
 test "a key that's held twice isn't repeated if one of its values cancels" {
   expect holding([entry(1, 10), entry(1, 11)]).minus(holding([entry(1, 10)])).list_by_key()
     == :complete(KeyDifference { only_ours: [entry(1, 11)] })
+}
+
+// README.md warns of this, since a caller would restore the record.
+test "a record that both devices delete, and that we remove twice, is listed as only theirs" {
+  var ours = holding(records(0, 100)), our_estimator = estimator_of(1, records(0, 100))
+  var theirs = copy ours, their_estimator = copy our_estimator
+  theirs.remove(key(7), value(7))
+  their_estimator.remove(key(7), value(7))
+  for _ in 0..2 {
+    ours.remove(key(7), value(7))
+    our_estimator.remove(key(7), value(7))
+  }
+
+  expect ours.minus(theirs).list_by_key() == :complete(KeyDifference { only_theirs: [entry(7, 7)] })
+  expect our_estimator.estimate(their_estimator) == 1
+
+  ours.add(key(7), value(7))
+  expect ours.minus(theirs).is_empty()
 }
 
 test "a plain set of keys is listed by key" {

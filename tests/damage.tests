@@ -72,6 +72,13 @@ test "an empty table or estimator is read only from exactly its own bytes" {
   expect Estimator.from_bytes(table_bytes) fails Malformed {}
 }
 
+test "no bytes at all are refused, with a message that says why" {
+  message = "the bytes are cut short, damaged or of another kind"
+  expect Table.from_bytes([]) fails e and "{e}" == message
+  expect Estimator.from_bytes([]) fails e and "{e}" == message
+  expect Extension.from_bytes([]) fails e and "{e}" == message
+}
+
 // The digests are of what the last version without a checksum wrote.
 test "bytes from before there was a checksum are refused" {
   old_table = their_table().to_bytes()[..9624]

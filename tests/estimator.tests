@@ -138,6 +138,11 @@ test "estimators with different seeds can't be compared" {
   expect Estimator.new(1).suggest_cells(Estimator.new(2), 1000) fails iblt.Mismatch.seed
 }
 
+test "a suggestion is refused for the seeds, even if its limit is too low as well" {
+  expect Estimator.new(1).suggest_cells(Estimator.new(2), 0) fails iblt.Mismatch(e)
+    and "{e}" == "the two sides have different seeds"
+}
+
 test "an estimator reads back as it was written, and not as a table" {
   estimator = estimator_of(1, numbered_range(0, each(0, 500)))
   sent = estimator.to_bytes()

@@ -160,6 +160,29 @@ test "a sync goes on if that retry is answered with the size that was asked for"
   expect found.map(in_order) == Difference { ours: records(0, 500), theirs: records(1000, 1500) }
 }
 
+test "a sync takes an extension to another size, if our kept table can shrink to it" {
+  theirs = kept_of(records(500, 1500))
+  var asked = List<Retry>()
+  found = kept_of(records(0, 1000)).list_against(theirs.answer(:whole_table(48)), retry => {
+    asked.push(retry)
+    theirs.answer(:extension(48, 2880))
+  })
+
+  expect found.map(in_order) == Difference { ours: records(0, 500), theirs: records(1000, 1500) }
+  expect asked == [:extension(48, 96)]
+}
+
+test "a sync fails if our kept table can't shrink to an extension's size, and asks for no more" {
+  theirs = kept_in(384, 1, records(500, 1500))
+  var asked = List<Retry>()
+  expect kept_of(records(0, 1000)).list_against(theirs.answer(:whole_table(48)), retry => {
+    asked.push(retry)
+    theirs.answer(:extension(48, 384))
+  }) fails iblt.CantShrink { cell_count: 221_760, requested: 384 }
+
+  expect asked == [:extension(48, 96)]
+}
+
 test "whatever a peer sends, each round tries more cells, and only a wrong size fails" (
   only_ours: Few,
   moves: List<Move>,

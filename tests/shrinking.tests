@@ -81,6 +81,17 @@ test "both choices agree with a plain list of sizes, for every small table" {
   }
 }
 
+test "tables whose sizes don't divide each other choose on a copy of their common size" {
+  (ours, theirs) = (Table.new(format, 4480), Table.new(format, 221_760))
+  expect theirs.size_for(130) == 132
+  expect ours.shrunk_to(132) fails CantShrink { cell_count: 4480, requested: 132 }
+
+  common = ours.shrunk_to(2240)
+  expect common.size_for(130) == 140
+  expect [140, 280, 560, 1120].map(tried => common.size_after(tried)) == [280, 560, 1120, 2240]
+  expect common.size_after(2240) is none
+}
+
 // Returns a table and an estimator of a million records, as a device would keep them.
 fn million_from(first: Int, cell_count: Int) -> (Table, Estimator) {
   var table = Table.new(format, cell_count), estimator = Estimator.new(format.seed)
