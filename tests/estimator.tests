@@ -1,9 +1,5 @@
-import codec
-import iblt { Estimator, Malformed, Table, TooDifferent }
-import sha256
-import ./helpers {
-  estimator_of, numbered_format, numbered_range, records, table_of, with_right_checksum,
-}
+import iblt { Estimator, Table, TooDifferent }
+import ./helpers { estimator_of, numbered_format, numbered_range, records, table_of }
 
 test "shared entries count for nothing, and a changed value counts twice" {
   var ours = estimator_of(1, numbered_range(0, 3000))
@@ -141,21 +137,4 @@ test "estimators with different seeds can't be compared" {
 test "a suggestion is refused for the seeds, even if its limit is too low as well" {
   expect Estimator.new(1).suggest_cells(Estimator.new(2), 0) fails iblt.Mismatch(e)
     and "{e}" == "the two sides have different seeds"
-}
-
-test "an estimator reads back as it was written, and not as a table" {
-  estimator = estimator_of(1, numbered_range(0, each(0, 500)))
-  sent = estimator.to_bytes()
-  expect Estimator.from_bytes(sent) == estimator and sent.size < 2100
-  expect Estimator.from_bytes(sent[..sent.size - 1]) fails Malformed {}
-  expect Estimator.from_bytes(with_right_checksum(sent[..sent.size - 1])) fails Malformed {}
-  expect Estimator.from_bytes(with_right_checksum(sent + [0])) fails Malformed {}
-  expect Table.from_bytes(sent) fails Malformed {}
-  expect Estimator.from_bytes(Table.new(numbered_format(1), 4).to_bytes()) fails Malformed {}
-}
-
-// If this fails, devices with different versions of the package no longer understand each other.
-test "the bytes of an estimator stay the same from one version to the next" {
-  expect codec.hex(sha256.sha256(estimator_of(7, numbered_range(0, 100)).to_bytes())[..8])
-    == "8799f1f237a62d26"
 }

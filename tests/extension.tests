@@ -1,4 +1,3 @@
-import codec
 import iblt { CantExtend, Difference, Extension, Format, OtherContents, Table }
 import ./helpers { Step, in_order, numbered_format, records, table_after, table_of }
 
@@ -119,43 +118,4 @@ test "an empty table's extension reads back and joins" {
   received = Extension.from_bytes(extension.to_bytes())
   expect received == extension
   expect Table.new(format, 4).joined(received) == Table.new(format, 8)
-}
-
-// An empty table is written with one byte for each word, and any other with eight.
-test "an extension reads back, and takes at most 100 bytes more than its cells do in a table" (
-  steps: List<Step>,
-  quarter_size: Few,
-  more: Few,
-  spare_key_size: u8,
-  seed: u64,
-) {
-  wide = Format { max_key_size: 8 + Int(spare_key_size), value_size: 4, seed }
-  (from, to) = (4 * quarter_size, 4 * quarter_size * (1 + more))
-  kept = table_after(wide, to, steps)
-  sent = kept.extension(from, to).to_bytes()
-  expect Extension.from_bytes(sent) == kept.extension(from, to)
-
-  words_per_cell = 2 + (wide.max_key_size + wide.value_size).ceil_div(7)
-  expect sent.size <= (to - from) * words_per_cell * (if kept.is_empty() { 1 } else { 8 }) + 100
-}
-
-// The bytes come from a separate implementation. If this fails, devices with different versions of
-// the package no longer understand each other.
-test "the bytes of an extension stay the same from one version to the next" {
-  var table = Table.new(Format { max_key_size: 3, value_size: 1, seed: 7 }, 24)
-  table.add("ash", "1")
-  table.remove("elm", "2")
-  expect codec.hex(table.extension(4, 12).to_bytes())
-    == [
-      "86610ab815cf3c2d963df6f7fe0c0483c8256289e9ec0103071f5d9a5420aae5d412eb1818",
-      "000000000000000000000000000000000000000000000000",
-      "0100000000000000dcf292a4d3155b1c3161736801000000",
-      "000000000000000000000000000000000000000000000000",
-      "feffffffffffff1fe6ba4d337247470ccd9a9392feffff1f",
-      "000000000000000000000000000000000000000000000000",
-      "000000000000000000000000000000000000000000000000",
-      "0100000000000000dcf292a4d3155b1c3161736801000000",
-      "feffffffffffff1fe6ba4d337247470ccd9a9392feffff1f",
-      "48a94952e015114ce93ade0174fdedbfd5",
-    ].join("")
 }

@@ -1,5 +1,7 @@
 import iblt { Difference, Entry, Estimator, Format, Table }
-import siphash
+
+// A number for a test to draw, from `low` to `high` inclusive.
+pub type Between<low, high> = Int where low <= it <= high
 
 pub fn numbered_format(seed: Int) -> Format {
   Format { max_key_size: 8, value_size: 4, seed: u64(seed) }
@@ -32,12 +34,6 @@ pub fn estimator_of(seed: Int, entries: [Entry]) -> Estimator {
   var estimator = Estimator.new(u64(seed))
   for entry in entries { estimator.add(entry.key, entry.value) }
   estimator
-}
-
-// Replaces the last 8 bytes with the checksum of the others, as a faulty or hostile device can.
-pub fn with_right_checksum(sent: [u8]) -> List<u8> {
-  contents = sent[..sent.size - 8]
-  contents + siphash.siphash13([0; 16], 0, contents).le_bytes()
 }
 
 pub fn in_order(difference: Difference) -> Difference {
