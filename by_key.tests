@@ -1,6 +1,7 @@
 // Compares listings by key with a plain model, which looks each key up and has its own sort.
 
 import random
+import ./tests/tampering { with_cells_exchanged }
 
 fn comes_before(a: [u8], b: [u8]) -> Bool {
   for at in 0..min(a.size, b.size) {
@@ -135,14 +136,12 @@ test "so does that of a table that's about as full as it can be" {
   }
 }
 
-// Two cells of one quarter change places. The quarters still add up, so a device could send this.
-test "so does that of a forged table" (entry_count: FewEntries, seed: u64) {
+test "so does that of a forged table, in which two cells of one quarter have changed places" (
+  entry_count: FewEntries,
+  seed: u64,
+) {
   var rng = random.new(seed)
-  var forged = random_table(edit rng, entry_count, 160)
-  (width, first, second) = (forged.format.words_per_cell(), rng.below(40), rng.below(40))
-  for column in 0..width {
-    forged.words.swap(first * width + column, second * width + column)
-  }
-
-  _ = checked_listing(random_table(edit rng, 20, 160), Table.from_bytes(forged.to_bytes()))
+  honest = random_table(edit rng, entry_count, 160)
+  (first, second) = (rng.below(40), rng.below(40))
+  _ = checked_listing(random_table(edit rng, 20, 160), with_cells_exchanged(honest, first, second))
 }

@@ -84,85 +84,3 @@ test "a refused subtraction names the seed first, then the entry size, then the 
 
   expect Table.new(format, 240).minus(Table.new(theirs, 120)) fails e and "{e}" == message
 }
-
-// Returns a table of one entry and two cells in each quarter, which change places from this quarter
-// on. The quarters still add up, so another device could send it.
-fn misplaced_from(quarter: Int) -> Table {
-  var table = Table.new(small, 8)
-  table.add("key", "v")
-  width = small.words_per_cell()
-  for cell in 2 * quarter..8 by 2 {
-    for at in cell * width..(cell + 1) * width { table.words.swap(at, at + width) }
-  }
-
-  Table.from_bytes(table.to_bytes())
-}
-
-// Taking such an entry out leaves its negative in the other cells, and taking that out puts it
-// back.
-test "an entry that's missing from some of its cells is listed just once, as incomplete" {
-  expect misplaced_from(each(1..4)).list()
-    == :incomplete(Difference { ours: [Entry { key: "key", value: "v" }] })
-}
-
-test "an entry that's in a cell where it doesn't belong isn't listed" {
-  expect misplaced_from(0).list() == :incomplete(Difference {})
-}
-
-// A cell has room for a few more bytes than the format allows.
-test "a forged entry whose key is too long isn't listed" {
-  var table = Table.new(small, 8)
-  table.add_copies("123456789", "v", 1)
-  expect Table.from_bytes(table.to_bytes()).list() == :incomplete(Difference {})
-}
-
-// The fields of a Table, without its limits.
-data Forgery is Bytes { format: Format, cell_count: Int, words: List<Int> }
-
-fn Forgery.to_bytes(self) -> List<u8> { checksum.append(bytes.encode(self)) }
-
-test "a forged table is refused if its cells are too few, missing or out of range" {
-  honest = Forgery { format: small, cell_count: 4, words: List.filled(16, 0) }
-  expect Table.from_bytes(honest.to_bytes()) == Table.new(small, 4)
-  forgery = each(
-    Forgery { ..honest, cell_count: 0, words: [] },
-    Forgery { ..honest, cell_count: (1 << 32) - 1 },
-    Forgery { ..honest, format: Format { ..small, value_size: 1 << 24 } },
-    Forgery { ..honest, words: List.filled(16, -1) },
-    Forgery { ..honest, words: List.filled(16, residue.modulus) },
-  )
-
-  expect Table.from_bytes(forgery.to_bytes()) fails Malformed {}
-}
-
-data EstimatorForgery is Bytes { seed: u64, counters: List<Int> }
-
-fn EstimatorForgery.to_bytes(self) -> List<u8> { checksum.append(bytes.encode(self)) }
-
-test "a forged estimator is refused if its counters are too few, too many or out of range" {
-  honest = EstimatorForgery { seed: 1, counters: List.filled(counter_count, 0) }
-  expect Estimator.from_bytes(honest.to_bytes()) == Estimator.new(1)
-  counters = each(
-    List.filled(counter_count - 1, 0),
-    List.filled(counter_count + 1, 0),
-    List.filled(counter_count, -1),
-    List.filled(counter_count, 1 << 16),
-  )
-
-  expect Estimator.from_bytes(EstimatorForgery { seed: 1, counters }.to_bytes()) fails Malformed {}
-}
-
-test "counters that wrap give the same estimate" {
-  var ours = Estimator { seed: 1, counters: [each(u16(0), 0x7fff, 0x8000, 0xffff); counter_count] }
-  theirs = copy ours
-  for key in ["a", "b", "c", "d", "e", "f"] { ours.add(key, "") }
-  expect ours.estimate(theirs) == 6
-}
-
-test "the most distant estimator that can be forged is too different for any table" {
-  forged = Estimator { seed: 1, counters: [0x8000; counter_count] }
-  expect Estimator.new(1).suggest_cells(forged, (1 << 32) - 1) fails TooDifferent {
-    estimate: 3_000_000_000,
-    ..,
-  }
-}

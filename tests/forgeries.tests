@@ -1,10 +1,17 @@
 // What a faulty or hostile device can send. It all has a right checksum, so these tests reach the
 // checks behind that, where Stet's own damaged inputs stop. A forgery has to be refused, or else be
-// harmless. Tables come first, then estimators, and then extensions.
+// harmless. Tables come first, then estimators, and then extensions. by_key.tests also runs
+// its model on a forged table.
 
-import iblt { Difference, Estimator, Extension, Malformed, Table }
+import iblt { Difference, Entry, Estimator, Extension, Format, Malformed, Table, TooDifferent }
 import ./helpers { Between, estimator_of, numbered_format, records, table_of }
-import ./tampering { Damage, Kind, damaged_copies, for_each_flipped_bit, with_right_checksum }
+import ./tampering {
+  Damage, EstimatorFields, ExtensionFields, Kind, TableFields, damaged_copies, fields_of,
+  for_each_flipped_bit, forge, with_cells_exchanged, with_right_checksum,
+}
+
+// Every word of a cell is below this.
+const modulus = (1 << 61) - 1
 
 // Returns copies that were damaged before their checksum was computed.
 fn forged_copies(sent: [u8], older: [u8], damages: [Damage], seed: u8) -> List<List<u8>> {
@@ -82,10 +89,52 @@ test "a table with an overwritten run is refused, or nothing untrue is listed" (
 }
 
 test "a table with one count raised is refused" {
-  var sent = Kind.table.bytes_of(21, 300)
-  first_count = sent.size - 8 - 300 * 32
-  sent.store_le64(first_count, sent.load_le64(first_count) + 1)
-  expect Table.from_bytes(with_right_checksum(sent)) fails Malformed {}
+  var fields = fields_of<TableFields>(Kind.table.bytes_of(21, 300))
+  expect Table.from_bytes(forge(fields)) succeeds
+  fields.words[0] += 1
+  expect Table.from_bytes(forge(fields)) fails Malformed {}
+}
+
+const small = Format { max_key_size: 8, value_size: 1, seed: 1 }
+
+test "a table is refused if its cells are too few, missing or out of range" {
+  honest = TableFields { format: small, cell_count: 4, words: List.filled(16, 0) }
+  expect Table.from_bytes(forge(honest)) == Table.new(small, 4)
+  forgery = each(
+    TableFields { ..honest, cell_count: 0, words: [] },
+    TableFields { ..honest, cell_count: (1 << 32) - 1 },
+    TableFields { ..honest, format: Format { ..small, value_size: 1 << 24 } },
+    TableFields { ..honest, words: List.filled(16, -1) },
+    TableFields { ..honest, words: List.filled(16, modulus) },
+  )
+
+  expect Table.from_bytes(forge(forgery)) fails Malformed {}
+}
+
+// Returns a table of one entry and two cells in each quarter, which change places from this quarter
+// on.
+fn misplaced_from(quarter: Int) -> Table {
+  var table = table_of(small, 8, [Entry { key: "key", value: "v" }])
+  for cell in 2 * quarter..8 by 2 { table = with_cells_exchanged(table, cell, cell + 1) }
+  table
+}
+
+// Taking such an entry out leaves its negative in the other cells, and taking that out puts it
+// back.
+test "an entry that's missing from some of its cells is listed just once, as incomplete" {
+  expect misplaced_from(each(1..4)).list()
+    == :incomplete(Difference { ours: [Entry { key: "key", value: "v" }] })
+}
+
+test "an entry that's in a cell where it doesn't belong isn't listed" {
+  expect misplaced_from(0).list() == :incomplete(Difference {})
+}
+
+// A cell has room for a few more bytes than the format allows.
+test "an entry whose key is too long isn't listed" {
+  wider = table_of(Format { ..small, max_key_size: 9 }, 8, [Entry { key: "123456789", value: "v" }])
+  forgery = TableFields { ..fields_of<TableFields>(wider.to_bytes()), format: small }
+  expect Table.from_bytes(forge(forgery)).list() == :incomplete(Difference {})
 }
 
 // Estimators
@@ -101,6 +150,32 @@ test "an estimator with a damaged run is refused, or keeps to our limit" (
     cells = ours.suggest_cells(theirs, 1000) catch _ { continue }
     expect cells <= 1000
   }
+}
+
+fn forged_estimator(counter: Int, counter_count: Int = 1024) -> Estimator {
+  fields = EstimatorFields { seed: 1, counters: List.filled(counter_count, counter) }
+  Estimator.from_bytes(forge(fields))
+}
+
+test "an estimator is refused if its counters are too few, too many or out of range" {
+  expect forged_estimator(0) == Estimator.new(1)
+  expect forged_estimator(0, counter_count: each(1023, 1025)) fails Malformed {}
+  expect forged_estimator(each(-1, 1 << 16)) fails Malformed {}
+}
+
+test "counters that wrap give the same estimate" {
+  theirs = forged_estimator(each(0, 0x7fff, 0x8000, 0xffff))
+  var ours = copy theirs
+  for key in ["a", "b", "c", "d", "e", "f"] { ours.add(key, "") }
+  expect ours.estimate(theirs) == 6
+}
+
+test "the most distant estimator is too different for any table" {
+  expect Estimator.new(1)
+    .suggest_cells(forged_estimator(0x8000), (1 << 32) - 1) fails TooDifferent {
+      estimate: 3_000_000_000,
+      ..,
+    }
 }
 
 // Extensions
@@ -127,4 +202,64 @@ test "an extension with a damaged run never gives a wrong table" (record_count: 
   for forged in all_forged_copies(kept.extension(12, 48).to_bytes(), seed) {
     if join_forgery(kept.shrunk_to(12), forged) is some(joined) { expect joined == kept }
   }
+}
+
+test "an extension is refused if no table could have made it" {
+  empty = Table.new(numbered_format(1), 24).extension(8, 24)
+  honest = fields_of<ExtensionFields>(empty.to_bytes())
+  expect Extension.from_bytes(forge(honest)) == empty
+
+  // Each of the first five has as many words as its sizes call for.
+  forgery = each(
+    ExtensionFields { ..honest, from: 0, to: 16 },
+    ExtensionFields { ..honest, from: -8, to: 8 },
+    ExtensionFields { ..honest, from: 12, to: 28 },
+    ExtensionFields { ..honest, from: 6, to: 12, words: List.filled(24, 0) },
+    ExtensionFields { ..honest, to: 8, words: [] },
+    ExtensionFields { ..honest, from: 24, to: 8 },
+    ExtensionFields { ..honest, to: (1 << 32) - 8 },
+    ExtensionFields { ..honest, to: 1 << 40 },
+    ExtensionFields { ..honest, format: Format { ..honest.format, value_size: 1 << 24 } },
+    ExtensionFields { ..honest, words: List.filled(64, -1) },
+    ExtensionFields { ..honest, words: List.filled(64, modulus) },
+  )
+
+  expect Extension.from_bytes(forge(forgery)) fails Malformed {}
+}
+
+test "an extension whose cells were changed, exchanged or wiped is refused" {
+  extension = table_of(numbered_format(1), 24, records(0, 100)).extension(8, 24)
+  var forgery = fields_of<ExtensionFields>(extension.to_bytes())
+  expect Extension.from_bytes(forge(forgery)) == extension
+  match each("raised", "exchanged", "half wiped", "wiped") {
+    "raised" => forgery.words[0] += 1
+    "exchanged" => for at in 0..4 { forgery.words.swap(at, at + 60) }
+    "half wiped" => forgery.words[32..].fill(0)
+    else => forgery.words.fill(0)
+  }
+
+  expect Extension.from_bytes(forge(forgery)) fails Malformed {}
+}
+
+// The total that an extension carries of its words.
+fn weighted_total(words: [Int]) -> Int {
+  var total: i128 = 0
+  for word in words { total = (total * 37 + word) % modulus }
+  Int(total)
+}
+
+type Word = Int where 0 <= it < modulus
+
+// The other device could as well have sent the table that this gives.
+test "made-up cells that pass every check give a table that can be used like any other" (
+  made_up: [Word; 16],
+) {
+  kept = table_of(numbered_format(1), 8, records(0, 2))
+  honest = fields_of<ExtensionFields>(kept.extension(4, 8).to_bytes())
+  words = made_up.map(word => Int(word))
+  forgery = ExtensionFields { ..honest, total: weighted_total(words), words }
+  joined = kept.shrunk_to(4).joined(Extension.from_bytes(forge(forgery)))
+  expect Table.from_bytes(joined.to_bytes()) == joined
+  expect joined.shrunk_to(4) == kept.shrunk_to(4)
+  expect (kept.minus(joined).list() == :complete(Difference {})) == (joined == kept)
 }

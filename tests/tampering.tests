@@ -1,6 +1,8 @@
-// The ways to spoil bytes, for damage.tests and forgeries.tests.
+// The ways to damage or forge bytes. The tests that use them are in damage.tests and
+// forgeries.tests.
 
-import iblt { Estimator, Extension, Malformed, Table }
+import bytes { Bytes }
+import iblt { Estimator, Extension, Format, Malformed, Table }
 import random
 import siphash
 import ./helpers { estimator_of, numbered_format, records, table_of }
@@ -86,4 +88,37 @@ fn damaged(sent: [u8], older: [u8], damage: Damage, edit rng: random.Rng) -> Lis
     :dropped => before + after
     :sent_twice => before + run + run + after
   }
+}
+
+// The fields of each kind, without their limits. These are written and read as the real ones are.
+pub data TableFields is Bytes { format: Format, cell_count: Int, words: List<Int> }
+pub data EstimatorFields is Bytes { seed: u64, counters: List<Int> }
+
+pub data ExtensionFields is Bytes {
+  format: Format,
+  from: Int,
+  to: Int,
+  fingerprint: [u8; 8],
+  total: Int,
+  words: List<Int>,
+}
+
+pub fn fields_of<Fields: Bytes<bytes.Anywhere>>(sent: [u8]) -> Fields {
+  bytes.try_decode<Fields>(sent[..sent.size - 8]) else panic("these are another kind's bytes")
+}
+
+// Returns the bytes that have these fields, and a right checksum.
+pub fn forge<Fields: Bytes<bytes.Anywhere>>(fields: Fields) -> List<u8> {
+  with_right_checksum(bytes.encode(fields) + List.filled(8, u8(0)))
+}
+
+// If both cells are in one quarter, the quarters still add up, and so the table can be sent.
+pub fn with_cells_exchanged(table: Table, first: Int, second: Int) -> Table {
+  var fields = fields_of<TableFields>(table.to_bytes())
+  width = fields.words.size / fields.cell_count
+  for column in 0..width {
+    fields.words.swap(first * width + column, second * width + column)
+  }
+
+  Table.from_bytes(forge(fields))
 }
