@@ -40,10 +40,13 @@ fn main() {
   var ours = Kept.new(Format { max_key_size: 16, value_size: 2, seed: 1 })
   theirs = copy ours
   ours.add("ash", "v1")
+  ours.remove("elm", "v1")
   Console.print("{find_difference(ours, theirs) is none}")
 
   // For all that the prover knows, this peer may send anything.
-  Console.print("{ours.list_against(Random.bytes(999), _ => Random.bytes(999)) is none}")
+  reply = Random.bytes(999)
+  Console.print("{ours.list_against(reply, complete_entries, _ => Random.bytes(999)) is none}")
+  Console.print("{ours.list_against(reply, complete_keys, _ => Random.bytes(999)) is none}")
 }
 END
 } | release_caller 'the kept-table sync' || status=1

@@ -55,21 +55,3 @@ pub fn table_after(format: Format, cell_count: Int, steps: [Step]) -> Table {
 
   table
 }
-
-// How a peer answers one retry. Its records may have changed, and it may send another size.
-pub data Move { has_changed: Bool = false, other_size: OtherSize? = none }
-
-pub type OtherSize = Int where 0 <= it < other_sizes.size
-
-// A kept table of 192 cells can shrink to all but the last two.
-const other_sizes = [4, 8, 12, 16, 24, 32, 48, 64, 96, 192, 97, 384]
-
-pub fn Move.table_size(self, asked_for: Int) -> Int {
-  @other_size.map(at => other_sizes[at]) else asked_for
-}
-
-// An extension of another size is sent only if a kept table of 192 cells has one.
-pub fn Move.extension_size(self, from: Int, to: Int) -> Int {
-  size = @table_size(to)
-  if size > from and size % from == 0 and 192 % size == 0 { size } else { to }
-}

@@ -1,68 +1,5 @@
-// README.md's example of keeping one table. test/kept_example.sh checks that it's the same.
-
-import iblt { Difference, Entry, Estimator, Extension, Format, OtherContents, Table, TooDifferent }
-import ./helpers { Move, estimator_of, in_order, numbered_format, records, table_of }
-
-type Kept { table: Table, estimator: Estimator }
-
-fn Kept.new(format: Format) -> Kept {
-  Kept { table: Table.new(format, 221_760), estimator: Estimator.new(format.seed) }
-}
-
-// Call this for each new record, and `remove` on both for each that's deleted or replaced.
-fn Kept.add(edit self, key: [u8], value: [u8]) {
-  @table.add(key, value)
-  @estimator.add(key, value)
-}
-
-// Returns none only if the whole kept tables were tried, and their listing is incomplete.
-fn find_difference(ours: Kept, theirs: Kept) -> Difference? {
-  // 1. We send our estimator, and they reply with a copy that should be large enough. If the
-  // estimate is too high for any copy, the whole table may still do.
-  request = Estimator.from_bytes(ours.estimator.to_bytes())
-  whole = theirs.table.cell_count
-  suggested = theirs.estimator.suggest_cells(request, whole) catch TooDifferent(_) { whole }
-  size = theirs.table.size_for(suggested) else whole
-  ours.list_against(theirs.table.shrunk_to(size).to_bytes(), retry => theirs.answer(retry))
-}
-
-// What we ask for when their copy is too small. The numbers are of cells.
-type Retry = extension(Int, Int) | whole_table(Int)
-
-// They answered with a whole table that has another number of cells.
-data WrongSize { asked_for: Int, sent: Int }
-
-fn Kept.answer(self, retry: Retry) -> List<u8> {
-  match retry {
-    :extension(from, to) => @table.extension(from, to).to_bytes()
-    :whole_table(size) => @table.shrunk_to(size).to_bytes()
-  }
-}
-
-// `ask` sends a retry to the other device, and returns its answer.
-fn Kept.list_against<E>(self, reply: [u8], ask: fn(Retry) -> List<u8> fails E) -> Difference? {
-  var received = Table.from_bytes(reply)
-  loop {
-    decreases @table.cell_count - received.cell_count
-
-    // 2. We subtract their copy from our own of that size.
-    listing = @table.shrunk_to(received.cell_count).minus(received).list()
-    if listing is :complete(difference) { return difference }
-
-    // 3. That was too small, so we ask for an extension, and join it to what they sent.
-    next = try @table.size_after(received.cell_count)
-    more = ask(:extension(received.cell_count, next))
-    received = received.joined(Extension.from_bytes(more)) catch OtherContents(_) {
-      // 4. Their records have changed since, so we ask for a whole table. If we took one of any
-      // size, they could keep us here for ever.
-      table = Table.from_bytes(ask(:whole_table(next)))
-      if table.cell_count != next { fail WrongSize { asked_for: next, sent: table.cell_count } }
-      table
-    }
-  }
-}
-
-// The example ends here.
+import iblt { Entry }
+import /tests/helpers { Between, estimator_of, in_order, numbered_format, records, table_of }
 
 fn kept_of(entries: [Entry]) -> Kept {
   var kept = Kept.new(numbered_format(1))
@@ -82,6 +19,12 @@ test "a sync lists what differs" {
   expect found.map(in_order) == Difference { ours: records(0, 5), theirs: records(1000, 1010) }
 }
 
+test "removing a record takes it out of both the table and the estimator" {
+  var kept = kept_in(48, 1, records(0, 10))
+  for gone in records(5, 10) { kept.remove(gone.key, gone.value) }
+  expect kept == kept_in(48, 1, records(0, 5))
+}
+
 test "a copy that's too small is extended, or replaced if their records have changed" {
   (ours, theirs) = (kept_of(records(0, 100)), kept_of(records(50, 150)))
   (first, expected) = each(
@@ -90,10 +33,14 @@ test "a copy that's too small is extended, or replaced if their records have cha
   )
 
   var asked = List<Retry>()
-  found = ours.list_against(table_of(numbered_format(1), 48, first).to_bytes(), retry => {
-    asked.push(retry)
-    theirs.answer(retry)
-  })
+  found = ours.list_against(
+    table_of(numbered_format(1), 48, first).to_bytes(),
+    complete_entries,
+    retry => {
+      asked.push(retry)
+      theirs.answer(retry)
+    },
+  )
 
   expect found.map(in_order) == Difference { ours: records(0, 50), theirs: records(100, 150) }
   expect asked == expected
@@ -119,13 +66,11 @@ test "kept tables that are smaller than any suggestion still sync" {
     == Difference { ours: records(0, 1), theirs: records(100, 101) }
 }
 
-type Few = Int where 0 <= it <= 200
-
 test "a sync lists whatever the whole kept tables can, and gives up only if they can't" (
   seed: u16,
-  only_ours: Few,
-  only_theirs: Few,
-  extra_copies: Few,
+  only_ours: Between<0, 200>,
+  only_theirs: Between<0, 200>,
+  extra_copies: Between<0, 200>,
 ) {
   cell_count = each(4, 24, 48, 97, 240, 480)
   copies = List.filled(extra_copies, records(0, 1)[0])
@@ -136,13 +81,20 @@ test "a sync lists whatever the whole kept tables can, and gives up only if they
     :complete(difference) => expect found.map(in_order) == in_order(difference)
     :incomplete(_) => expect found is none
   }
+
+  reply = theirs.copy_for(ours.estimator.to_bytes()).to_bytes()
+  by_key = ours.list_against(reply, complete_keys, retry => theirs.answer(retry))
+  match ours.table.minus(theirs.table).list_by_key() {
+    :complete(keys) => expect by_key == keys
+    :incomplete(_) => expect by_key is none
+  }
 }
 
 test "a sync fails if a retry is answered with the first copy again, and asks for no more" {
   (theirs, changed) = (kept_of(records(500, 1500)), kept_of(records(500, 1501)))
   first = theirs.table.shrunk_to(48).to_bytes()
   var asked = List<Retry>()
-  expect kept_of(records(0, 1000)).list_against(first, retry => {
+  expect kept_of(records(0, 1000)).list_against(first, complete_entries, retry => {
     asked.push(retry)
     expect asked.size <= 2
     if retry is :extension(_, _) { changed.answer(retry) } else { first }
@@ -153,9 +105,10 @@ test "a sync fails if a retry is answered with the first copy again, and asks fo
 
 test "a sync goes on if that retry is answered with the size that was asked for" {
   (theirs, changed) = (kept_of(records(500, 1500)), kept_of(records(500, 1501)))
-  found = kept_of(records(0, 1000)).list_against(theirs.table.shrunk_to(48).to_bytes(), retry => {
-    if retry is :extension(48, 96) { changed.answer(retry) } else { theirs.answer(retry) }
-  })
+  found = kept_of(records(0, 1000))
+    .list_against(theirs.table.shrunk_to(48).to_bytes(), complete_entries, retry => {
+      if retry is :extension(48, 96) { changed.answer(retry) } else { theirs.answer(retry) }
+    })
 
   expect found.map(in_order) == Difference { ours: records(0, 500), theirs: records(1000, 1500) }
 }
@@ -163,10 +116,11 @@ test "a sync goes on if that retry is answered with the size that was asked for"
 test "a sync takes an extension to another size, if our kept table can shrink to it" {
   theirs = kept_of(records(500, 1500))
   var asked = List<Retry>()
-  found = kept_of(records(0, 1000)).list_against(theirs.answer(:whole_table(48)), retry => {
-    asked.push(retry)
-    theirs.answer(:extension(48, 2880))
-  })
+  found = kept_of(records(0, 1000))
+    .list_against(theirs.answer(:whole_table(48)), complete_entries, retry => {
+      asked.push(retry)
+      theirs.answer(:extension(48, 2880))
+    })
 
   expect found.map(in_order) == Difference { ours: records(0, 500), theirs: records(1000, 1500) }
   expect asked == [:extension(48, 96)]
@@ -175,35 +129,66 @@ test "a sync takes an extension to another size, if our kept table can shrink to
 test "a sync fails if our kept table can't shrink to an extension's size, and asks for no more" {
   theirs = kept_in(384, 1, records(500, 1500))
   var asked = List<Retry>()
-  expect kept_of(records(0, 1000)).list_against(theirs.answer(:whole_table(48)), retry => {
-    asked.push(retry)
-    theirs.answer(:extension(48, 384))
-  }) fails iblt.CantShrink { cell_count: 221_760, requested: 384 }
+  expect kept_of(records(0, 1000))
+    .list_against(theirs.answer(:whole_table(48)), complete_entries, retry => {
+      asked.push(retry)
+      theirs.answer(:extension(48, 384))
+    }) fails iblt.CantShrink { cell_count: 221_760, requested: 384 }
 
   expect asked == [:extension(48, 96)]
 }
 
+// A table of as many cells in our format would take 2 TB.
+test "a table of another format or size is refused, and none of ours is made to match it" {
+  narrow = Format { max_key_size: 0, value_size: 0, seed: 1 }
+  wide = Format { max_key_size: 16, value_size: 1 << 24, seed: 1 }
+  ours = Kept { table: Table.new(wide, 4), estimator: Estimator.new(1) }
+  (large, small) = (Table.new(narrow, 100_000).to_bytes(), Table.new(narrow, 4).to_bytes())
+  expect ours.list_against(large, complete_keys, _ => []) fails iblt.CantShrink { .. }
+  expect ours.list_against(small, complete_keys, _ => []) fails :entry_size
+}
+
+// Both devices keep this many cells when the peer is scripted.
+const scripted_cells = 192
+
+// They can shrink to all but the last two of these.
+const other_sizes = [4, 8, 12, 16, 24, 32, 48, 64, 96, scripted_cells, 97, 2 * scripted_cells]
+
+// How the peer answers one retry. Its records may have changed, and it may send another size.
+type Move { has_changed: Bool = false, other_size: OtherSize? = none }
+type OtherSize = Int where 0 <= it < other_sizes.size
+
+fn Move.table_size(self, asked_for: Int) -> Int {
+  @other_size.map(at => other_sizes[at]) else asked_for
+}
+
+// An extension of another size is sent only if the peer has one.
+fn Move.extension_size(self, from: Int, to: Int) -> Int {
+  size = @table_size(to)
+  if size > from and size % from == 0 and scripted_cells % size == 0 { size } else { to }
+}
+
 test "whatever a peer sends, each round tries more cells, and only a wrong size fails" (
-  only_ours: Few,
+  only_ours: Between<0, 200>,
   moves: List<Move>,
 ) {
-  ours = kept_in(192, 1, records(0, only_ours))
-  var theirs = kept_in(192, 1, []), asks = 0, tried = 0, sent = 4, was_wrong = false
-  found = ours.list_against(theirs.answer(:whole_table(sent)), retry => {
+  ours = kept_in(scripted_cells, 1, records(0, only_ours))
+  var their_records = List<Entry>(), asks = 0, tried = 0, sent = 4, was_wrong = false
+  found = ours.list_against(kept_in(sent, 1, []).table.to_bytes(), complete_entries, retry => {
     expect not was_wrong
     move = moves.get(asks) else Move {}
     asks += 1
-    if move.has_changed { theirs.add("{asks}", "new!") }
+    if move.has_changed { their_records.append(records(1000 + asks, 1001 + asks)) }
     match retry {
       :extension(from, to) => {
         expect from > tried
         (tried, sent) = (from, move.extension_size(from, to))
-        theirs.answer(:extension(from, sent))
+        kept_in(scripted_cells, 1, their_records).answer(:extension(from, sent))
       }
       :whole_table(size) => {
         sent = move.table_size(size)
         was_wrong = sent != size
-        if was_wrong { Table.new(ours.table.format, sent).to_bytes() } else { theirs.answer(retry) }
+        kept_in(sent, 1, their_records).table.to_bytes()
       }
     }
   }) catch _ {
@@ -212,5 +197,5 @@ test "whatever a peer sends, each round tries more cells, and only a wrong size 
   }
 
   expect not was_wrong
-  expect found is not none or sent == 192
+  expect found is not none or sent == scripted_cells
 }
