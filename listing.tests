@@ -1,12 +1,12 @@
 // Compares listings with a plain model of peeling, which knows what each cell holds and so needs
 // no totals or checksums.
 
-import ./tests/helpers { in_order, numbered, numbered_format }
+import ./tests/helpers { in_order, record, record_format }
 
 // Returns the numbers of the entries that are never alone in a cell, as others are taken out.
 fn stuck_entries(entry_count: Size, cell_count: CellCount, seed: u64) -> List<Int> {
   cells = List.filled_by(entry_count, number => {
-    entry = numbered(number)
+    entry = record(number)
     hashing.cells_of(hashing.hash_entry(seed, entry.key, entry.value), cell_count)
   })
 
@@ -23,13 +23,13 @@ fn stuck_entries(entry_count: Size, cell_count: CellCount, seed: u64) -> List<In
   }
 }
 
-// Lists a table with these counts of the numbered entries, and compares that with the model. A
+// Lists a table with these counts of the records, and compares that with the model. A
 // count is negative if the entry is theirs.
 fn checked_listing(counts: [Int], cell_count: CellCount, seed: u8) -> Listing {
   stuck = stuck_entries(counts.size, cell_count, seed)
-  var table = Table.new(numbered_format(seed), cell_count), expected = Difference {}
+  var table = Table.new(record_format(seed), cell_count), expected = Difference {}
   for number, count in counts {
-    entry = Entry { ..numbered(number), copies: count.abs() }
+    entry = Entry { ..record(number), copies: count.abs() }
     for _ in 0..entry.copies {
       if count > 0 {
         table.add(entry.key, entry.value)

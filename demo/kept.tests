@@ -1,15 +1,15 @@
 import iblt { Entry }
-import /tests/helpers { Between, estimator_of, in_order, numbered_format, records, table_of }
+import /tests/helpers { Between, estimator_of, in_order, record, record_format, records, table_of }
 
 fn kept_of(entries: [Entry]) -> Kept {
-  var kept = Kept.new(numbered_format(1))
+  var kept = Kept.new(record_format(1))
   for entry in entries { kept.add(entry.key, entry.value) }
   kept
 }
 
 fn kept_in(cell_count: Int, seed: Int, entries: [Entry]) -> Kept {
   Kept {
-    table: table_of(numbered_format(seed), cell_count, entries),
+    table: table_of(record_format(seed), cell_count, entries),
     estimator: estimator_of(seed, entries),
   }
 }
@@ -34,7 +34,7 @@ test "a copy that's too small is extended, or replaced if their records have cha
 
   var asked = List<Retry>()
   found = ours.list_against(
-    table_of(numbered_format(1), 48, first).to_bytes(),
+    table_of(record_format(1), 48, first).to_bytes(),
     complete_entries,
     retry => {
       asked.push(retry)
@@ -55,10 +55,9 @@ test "a difference that's too large for a suggestion is listed from the whole ke
 }
 
 test "many copies of one entry are listed, though the estimate is the square of their number" {
-  [seventh] = records(7, 8) else panic("there's one record")
-  ours = kept_of(records(0, 100) + List.filled(380, seventh))
+  ours = kept_of(records(0, 100) + List.filled(380, record(7)))
   expect find_difference(ours, kept_of(records(0, 100)))
-    == Difference { ours: [Entry { ..seventh, copies: 380 }] }
+    == Difference { ours: [Entry { ..record(7), copies: 380 }] }
 }
 
 test "kept tables that are smaller than any suggestion still sync" {
@@ -73,7 +72,7 @@ test "a sync lists whatever the whole kept tables can, and gives up only if they
   extra_copies: Between<0, 200>,
 ) {
   cell_count = each(4, 24, 48, 97, 240, 480)
-  copies = List.filled(extra_copies, records(0, 1)[0])
+  copies = List.filled(extra_copies, record(0))
   ours = kept_in(cell_count, seed, records(0, 10 + only_ours) + copies)
   theirs = kept_in(cell_count, seed, records(0, 10) + records(1000, 1000 + only_theirs))
   found = find_difference(ours, theirs)
@@ -178,7 +177,7 @@ test "whatever a peer sends, each round tries more cells, and only a wrong size 
     expect not was_wrong
     move = moves.get(asks) else Move {}
     asks += 1
-    if move.has_changed { their_records.append(records(1000 + asks, 1001 + asks)) }
+    if move.has_changed { their_records.push(record(1000 + asks)) }
     match retry {
       :extension(from, to) => {
         expect from > tried

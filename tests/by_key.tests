@@ -2,10 +2,10 @@ import codec
 import iblt {
   ChangedKey, Difference, Entry, Format, KeyDifference, PartialKeyDifference, RepeatedKey, Table,
 }
-import ./helpers { estimator_of, numbered_format, records, table_of }
+import ./helpers { estimator_of, record, record_format, records, table_of }
 
-fn key(number: Int) -> List<u8> { copy u64(number).be_bytes() }
-fn value(number: Int) -> List<u8> { copy u32(number).be_bytes() }
+fn key(number: Int) -> List<u8> { record(number).key }
+fn value(number: Int) -> List<u8> { record(number).value }
 
 fn entry(key_number: Int, value_number: Int, copies: Int = 1) -> Entry {
   Entry { key: key(key_number), value: value(value_number), copies }
@@ -15,7 +15,7 @@ fn changed(key_number: Int, ours: Int, theirs: Int) -> ChangedKey {
   ChangedKey { key: key(key_number), ours: value(ours), theirs: value(theirs) }
 }
 
-fn holding(entries: [Entry]) -> Table { table_of(numbered_format(1), 240, entries) }
+fn holding(entries: [Entry]) -> Table { table_of(record_format(1), 240, entries) }
 
 fn my_table() -> Table { holding(records(0, 100)) }
 
@@ -101,18 +101,18 @@ test "a record that both devices delete, and that we remove twice, is listed as 
 }
 
 test "a plain set of keys is listed by key" {
-  format = Format { ..numbered_format(1), value_size: 0 }
+  format = Format { ..record_format(1), value_size: 0 }
   keys = List.filled_by(4, number => Entry { key: key(number), value: [] })
   expect table_of(format, 240, keys[1..3]).minus(table_of(format, 240, keys[2..4])).list_by_key()
     == :complete(KeyDifference { only_ours: [keys[1]], only_theirs: [keys[3]] })
 }
 
-expect table_of(numbered_format(1), 40, records(0, 5000)).list_by_key()
+expect table_of(record_format(1), 40, records(0, 5000)).list_by_key()
   == :incomplete(PartialKeyDifference {})
 
 // Every key here was edited, so it would be false to call any of them only ours or only theirs.
 test "an incomplete listing leaves a key unpaired if just one of its values was recovered" {
-  format = numbered_format(each(0..20))
+  format = record_format(each(0..20))
   (ours, theirs) = (records(0, 100), List.filled_by(100, number => entry(number, number + 1000)))
   difference = table_of(format, 220, ours).minus(table_of(format, 220, theirs))
   :incomplete(found) = difference.list() else panic("the table should be overloaded")

@@ -1,9 +1,9 @@
 import iblt { Estimator, Table, TooDifferent }
-import ./helpers { estimator_of, numbered_format, numbered_range, records, table_of }
+import ./helpers { estimator_of, record_format, records, table_of }
 
 test "shared entries count for nothing, and a changed value counts twice" {
-  var ours = estimator_of(1, numbered_range(0, 3000))
-  var theirs = estimator_of(1, numbered_range(0, 3000).reversed())
+  var ours = estimator_of(1, records(0, 3000))
+  var theirs = estimator_of(1, records(0, 3000).reversed())
   expect ours == theirs and ours.estimate(theirs) == 0
   ours.add("ash", "v1")
   expect ours.estimate(theirs) == 1
@@ -12,7 +12,7 @@ test "shared entries count for nothing, and a changed value counts twice" {
 }
 
 test "removing an entry undoes adding it" (key: List<u8>, value: List<u8>, entry_count: u8) {
-  before = estimator_of(1, numbered_range(0, entry_count))
+  before = estimator_of(1, records(0, entry_count))
   var estimator = copy before
   estimator.add(key, value)
   expect estimator != before
@@ -49,19 +49,19 @@ test "an estimate above 3 billion is given as 3 billion, and can be turned into 
   (ours, theirs) = (Estimator.new(1), far_estimator(["a", "b", "c"]))
   cells = iblt.cells_for(ours.estimate(theirs))
   expect ours.estimate(theirs) == 3_000_000_000 and cells == 3_900_383_405
-  expect Table.new(numbered_format(1), 221_760).size_for(cells) is none
+  expect Table.new(record_format(1), 221_760).size_for(cells) is none
   expect ours.suggest_cells(theirs, each(48, 221_760, (1 << 32) - 1)) fails TooDifferent { .. }
   expect ours.estimate(far_estimator(["a", "b"])) == 2_147_483_648
 }
 
 test "the estimate is within 15%, and the suggested table lists the difference" {
   (size, seed) = (each(20, 300, 4000), each(0..4))
-  (ours, theirs) = (numbered_range(0, size), numbered_range(size / 2, size * 3 / 2))
+  (ours, theirs) = (records(0, size), records(size / 2, size * 3 / 2))
   (our_estimator, their_estimator) = (estimator_of(seed, ours), estimator_of(seed, theirs))
   expect (our_estimator.estimate(their_estimator) - size).abs() <= size * 15 / 100
 
   cells = our_estimator.suggest_cells(their_estimator, 10_000)
-  format = numbered_format(seed)
+  format = record_format(seed)
   expect table_of(format, cells, ours).minus(table_of(format, cells, theirs)).list()
       is :complete(found)
     and found.ours.size == size / 2
@@ -70,7 +70,7 @@ test "the estimate is within 15%, and the suggested table lists the difference" 
 
 // The last line shows that some of these seeds do need the margin.
 test "a suggestion has room for the real difference, even when the estimate is low" {
-  entries = numbered_range(0, each(10, 100, 2000))
+  entries = records(0, each(10, 100, 2000))
   var lowest = entries.size
   for seed in 0..300 {
     (ours, theirs) = (estimator_of(seed, entries), Estimator.new(u64(seed)))
@@ -82,7 +82,7 @@ test "a suggestion has room for the real difference, even when the estimate is l
 }
 
 test "a suggestion may reach the caller's limit, but not pass it" {
-  (ours, theirs) = (estimator_of(1, numbered_range(0, 10)), Estimator.new(1))
+  (ours, theirs) = (estimator_of(1, records(0, 10)), Estimator.new(1))
   cells = ours.suggest_cells(theirs, 1000)
   expect ours.suggest_cells(theirs, cells) == cells
   expect ours.suggest_cells(theirs, cells - 1) fails TooDifferent { estimate: 10, .. }

@@ -1,7 +1,7 @@
 import iblt { CantExtend, Difference, Extension, Format, OtherContents, Table }
-import ./helpers { Step, in_order, numbered_format, records, table_after, table_of }
+import ./helpers { Step, in_order, record, record_format, records, table_after, table_of }
 
-const format = numbered_format(1)
+const format = record_format(1)
 
 fn our_table() -> Table { table_of(format, 240, records(0, 100)) }
 
@@ -51,11 +51,11 @@ test "there's an extension only between two sizes that a table shrinks to, one a
 test "an extension doesn't join if the records have changed since the copy was sent" {
   var theirs = their_table()
   received = theirs.shrunk_to(24)
-  record = records(120, 121)[0]
-  theirs.add(record.key, record.value)
+  added = record(120)
+  theirs.add(added.key, added.value)
   expect received.joined(theirs.extension(24, 48)) fails OtherContents {}
 
-  theirs.remove(record.key, record.value)
+  theirs.remove(added.key, added.value)
   expect received.joined(theirs.extension(24, 48)) == theirs.shrunk_to(48)
 }
 
@@ -65,7 +65,7 @@ test "an extension doesn't join to any other table, and says what differs" {
   expect ours.shrunk_to(24).joined(extension) fails OtherContents {}
   expect ours.shrunk_to(24).minus(theirs.shrunk_to(24)).joined(extension) fails OtherContents {}
   expect theirs.shrunk_to(48).joined(extension) fails :cell_count
-  expect table_of(numbered_format(2), 24, records(20, 120)).joined(extension) fails :seed
+  expect table_of(record_format(2), 24, records(20, 120)).joined(extension) fails :seed
 
   // These cells are just as wide, and hold the same words.
   expect table_of(Format { ..format, max_key_size: 9 }, 24, records(20, 120))
@@ -81,9 +81,9 @@ test "an extension doesn't join to any other table, and says what differs" {
 test "an extension doesn't join if just one value has changed" {
   var theirs = their_table()
   received = theirs.shrunk_to(4)
-  record = records(20, 21)[0]
-  theirs.remove(record.key, record.value)
-  theirs.add(record.key, "edit")
+  edited = record(20)
+  theirs.remove(edited.key, edited.value)
+  theirs.add(edited.key, "edit")
   expect received.joined(theirs.extension(4, 8)) fails OtherContents {}
 }
 

@@ -4,7 +4,7 @@
 // its model on a forged table.
 
 import iblt { Difference, Entry, Estimator, Extension, Format, Malformed, Table, TooDifferent }
-import ./helpers { Between, estimator_of, numbered_format, records, table_of }
+import ./helpers { Between, estimator_of, record, record_format, records, table_of }
 import ./tampering {
   Damage, EstimatorFields, ExtensionFields, Kind, TableFields, damaged_copies, fields_of,
   for_each_flipped_bit, forge, with_cells_exchanged, with_right_checksum,
@@ -36,7 +36,7 @@ test "each kind is read with a checksum that someone else computed" {
 // Tables
 
 test "a table with a flipped bit is refused, when it's read or subtracted" {
-  ours = Table.new(numbered_format(1), 12)
+  ours = Table.new(record_format(1), 12)
   theirs = table_of(ours.format, 12, records(0, 3))
   expect ours.minus(Table.from_bytes(theirs.to_bytes())).list() is :complete(_)
   for_each_flipped_bit(theirs.to_bytes(), flipped => {
@@ -53,7 +53,7 @@ test "a table with a damaged run is refused, or can be used like any other" (
   cell_count: Between<4, 300>,
   seed: u8,
 ) {
-  ours = table_of(numbered_format(seed), cell_count, records(0, record_count))
+  ours = table_of(record_format(seed), cell_count, records(0, record_count))
   for forged in all_forged_copies(ours.to_bytes(), seed) {
     theirs = Table.from_bytes(forged) catch _ { continue }
     expect Table.from_bytes(theirs.to_bytes()) == theirs
@@ -69,11 +69,11 @@ test "a table with an overwritten run is refused, or nothing untrue is listed" (
   cell_count: Between<4, 60>,
   seed: u8,
 ) {
-  format = numbered_format(seed)
+  format = record_format(seed)
   ours = table_of(format, cell_count, records(0, shared_count + 1))
   sent = table_of(format, cell_count, records(1, shared_count + 2)).to_bytes()
   older = table_of(format, cell_count, records(2, shared_count + 5)).to_bytes()
-  real = Difference { ours: records(0, 1), theirs: records(shared_count + 1, shared_count + 2) }
+  real = Difference { ours: [record(0)], theirs: [record(shared_count + 1)] }
   for forged in forged_copies(sent, older, [:zeros, :repeated_byte, :noise, :older_version], seed) {
     // The whole of the older table is a sound one.
     if forged == older { continue }
@@ -186,7 +186,7 @@ fn join_forgery(smaller: Table, forged: [u8]) -> Table? {
 }
 
 test "an extension with a flipped bit never gives a wrong table" {
-  kept = table_of(numbered_format(1), 240, records(20, 120))
+  kept = table_of(record_format(1), 240, records(20, 120))
   (smaller, larger) = (kept.shrunk_to(24), kept.shrunk_to(48))
   sent = kept.extension(24, 48).to_bytes()
   expect join_forgery(smaller, with_right_checksum(sent)) == larger
@@ -198,14 +198,14 @@ test "an extension with a flipped bit never gives a wrong table" {
 }
 
 test "an extension with a damaged run never gives a wrong table" (record_count: u8, seed: u8) {
-  kept = table_of(numbered_format(seed), 48, records(0, record_count))
+  kept = table_of(record_format(seed), 48, records(0, record_count))
   for forged in all_forged_copies(kept.extension(12, 48).to_bytes(), seed) {
     if join_forgery(kept.shrunk_to(12), forged) is some(joined) { expect joined == kept }
   }
 }
 
 test "an extension is refused if no table could have made it" {
-  empty = Table.new(numbered_format(1), 24).extension(8, 24)
+  empty = Table.new(record_format(1), 24).extension(8, 24)
   honest = fields_of<ExtensionFields>(empty.to_bytes())
   expect Extension.from_bytes(forge(honest)) == empty
 
@@ -228,7 +228,7 @@ test "an extension is refused if no table could have made it" {
 }
 
 test "an extension whose cells were changed, exchanged or wiped is refused" {
-  extension = table_of(numbered_format(1), 24, records(0, 100)).extension(8, 24)
+  extension = table_of(record_format(1), 24, records(0, 100)).extension(8, 24)
   var forgery = fields_of<ExtensionFields>(extension.to_bytes())
   expect Extension.from_bytes(forge(forgery)) == extension
   match each("raised", "exchanged", "half wiped", "wiped") {
@@ -254,7 +254,7 @@ type Word = Int where 0 <= it < modulus
 test "made-up cells that pass every check give a table that can be used like any other" (
   made_up: [Word; 16],
 ) {
-  kept = table_of(numbered_format(1), 8, records(0, 2))
+  kept = table_of(record_format(1), 8, records(0, 2))
   honest = fields_of<ExtensionFields>(kept.extension(4, 8).to_bytes())
   words = made_up.map(word => Int(word))
   forgery = ExtensionFields { ..honest, total: weighted_total(words), words }

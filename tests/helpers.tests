@@ -1,27 +1,24 @@
+// What the tests of several subjects share.
+
 import iblt { Difference, Entry, Estimator, Format, Table }
 
 // A number for a test to draw, from `low` to `high` inclusive.
 pub type Between<low, high> = Int where low <= it <= high
 
-pub fn numbered_format(seed: Int) -> Format {
+// The format that records fit exactly.
+pub fn record_format(seed: Int) -> Format {
   Format { max_key_size: 8, value_size: 4, seed: u64(seed) }
 }
 
-// Returns a different entry for each number.
-pub fn numbered(number: Int) -> Entry {
-  Entry { key: copy u64(number).be_bytes(), value: copy u32.wrap(number * 7).be_bytes() }
+// Use these wherever any distinct entries will do. The key and the value are both the number, in
+// big-endian bytes. Tests expect exact sizes and estimates of them, so they can't change.
+pub fn record(number: Int) -> Entry {
+  Entry { key: copy u64(number).be_bytes(), value: copy u32(number).be_bytes() }
 }
 
-pub fn numbered_range(from: Int, to: Int) -> List<Entry> {
-  List.filled_by(to - from, at => numbered(from + at))
-}
-
-// Each record has its number as its key and as its value.
+// Returns the records from `from`, up to but not including `to`.
 pub fn records(from: Int, to: Int) -> List<Entry> {
-  List.filled_by(to - from, at => Entry {
-    key: copy u64(from + at).be_bytes(),
-    value: copy u32(from + at).be_bytes(),
-  })
+  List.filled_by(to - from, at => record(from + at))
 }
 
 pub fn table_of(format: Format, cell_count: Int, entries: [Entry]) -> Table {
@@ -49,7 +46,7 @@ pub data Step { is_removal: Bool, number: Int where 0 <= it < 40 }
 pub fn table_after(format: Format, cell_count: Int, steps: [Step]) -> Table {
   var table = Table.new(format, cell_count)
   for step in steps {
-    Entry { key, value, .. } = numbered(step.number)
+    Entry { key, value, .. } = record(step.number)
     if step.is_removal { table.remove(key, value) } else { table.add(key, value) }
   }
 

@@ -1,5 +1,5 @@
 import iblt { Difference, Entry, Format, Table }
-import ./helpers { in_order, numbered, numbered_format, numbered_range, table_of }
+import ./helpers { in_order, record, record_format, records, table_of }
 
 const names = Format { max_key_size: 10, value_size: 2, seed: 1 }
 
@@ -42,15 +42,15 @@ test "an entry that was added or removed many times is listed with its number of
 }
 
 test "an overloaded table can be listed again once enough has been removed" {
-  var table = table_of(numbered_format(1), 40, numbered_range(0, 5000))
+  var table = table_of(record_format(1), 40, records(0, 5000))
   expect table.list() == :incomplete(Difference {})
-  for gone in numbered_range(10, 5000) { table.remove(gone.key, gone.value) }
-  expect table.list() is :complete(found) and in_order(found).ours == numbered_range(0, 10)
+  for gone in records(10, 5000) { table.remove(gone.key, gone.value) }
+  expect table.list() is :complete(found) and in_order(found).ours == records(0, 10)
 }
 
 test "an overloaded table returns the true entries that it recovered, and says it's incomplete" {
-  format = numbered_format(each(0..20))
-  (ours, theirs) = (numbered_range(0, 100), numbered_range(100, 200))
+  format = record_format(each(0..20))
+  (ours, theirs) = (records(0, 100), records(100, 200))
   expect table_of(format, 200, ours).minus(table_of(format, 200, theirs)).list()
       is :incomplete(found)
     and not found.ours.is_empty()
@@ -62,11 +62,11 @@ test "an overloaded table returns the true entries that it recovered, and says i
 // With four cells, every entry is in all of them. The counts and contents of these mixtures are
 // exactly those of entry 2, which was never added.
 test "a mixture that looks like one entry isn't listed" {
-  average = table_of(numbered_format(1), 4, [numbered(1), numbered(3)])
+  average = table_of(record_format(1), 4, [record(1), record(3)])
   expect average.list() == :incomplete(Difference {})
 
-  var sum = table_of(numbered_format(1), 4, [numbered(1), numbered(5)])
-  sum.remove(numbered(4).key, numbered(4).value)
+  var sum = table_of(record_format(1), 4, [record(1), record(5)])
+  sum.remove(record(4).key, record(4).value)
   expect sum.list() == :incomplete(Difference {})
 }
 
@@ -85,9 +85,9 @@ test "a listing agrees with a plain count of each entry, and is complete exactly
   cell_count: FewCells,
   seed: u8,
 ) {
-  var table = Table.new(numbered_format(seed), cell_count), counts = [0; 12]
+  var table = Table.new(record_format(seed), cell_count), counts = [0; 12]
   for step in steps {
-    Entry { key, value, .. } = numbered(step.number)
+    Entry { key, value, .. } = record(step.number)
     if step.is_removal { table.remove(key, value) } else { table.add(key, value) }
     counts[step.number] += if step.is_removal { -1 } else { 1 }
   }
@@ -95,11 +95,11 @@ test "a listing agrees with a plain count of each entry, and is complete exactly
   var expected = Difference {}
   for number, count in counts {
     if count > 0 {
-      expected.ours.push(Entry { ..numbered(number), copies: count })
+      expected.ours.push(Entry { ..record(number), copies: count })
     }
 
     if count < 0 {
-      expected.theirs.push(Entry { ..numbered(number), copies: -count })
+      expected.theirs.push(Entry { ..record(number), copies: -count })
     }
   }
 

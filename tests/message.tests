@@ -2,7 +2,7 @@
 
 import bytes { Bytes }
 import iblt { Malformed, Table }
-import ./helpers { numbered_format, records, table_of }
+import ./helpers { record_format, records, table_of }
 
 data Message is Bytes { sender: Text, table: List<u8> }
 
@@ -17,7 +17,7 @@ fn read_table(received: [u8]) -> Table {
 
 test "a message whose end was lost isn't read as an empty table" {
   for seed in 0..1000 {
-    table = table_of(numbered_format(seed), 1000, records(1, 2))
+    table = table_of(record_format(seed), 1000, records(1, 2))
     var saved = write("phone", table)
     expect read_table(saved) == table
     saved[4096..].fill(0)

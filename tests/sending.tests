@@ -1,26 +1,26 @@
 // Bytes that arrive as they were written, and how many of them there are.
 
 import codec
-import iblt { Difference, Estimator, Extension, Format, Malformed, Table }
+import iblt { Difference, Entry, Estimator, Extension, Format, Malformed, Table }
 import sha256
 import ./helpers {
-  Between, Step, estimator_of, numbered_format, numbered_range, records, table_after, table_of,
+  Between, Step, estimator_of, record, record_format, records, table_after, table_of,
 }
 
 test "a table reads back as it was written" (entry_count: u8, seed: u8) {
-  table = table_of(numbered_format(seed), 9, numbered_range(0, entry_count))
+  table = table_of(record_format(seed), 9, records(0, entry_count))
   expect Table.from_bytes(table.to_bytes()) == table
 }
 
 test "a table's size doesn't grow with its entries" {
-  size = table_of(numbered_format(1), 100, numbered_range(0, each(10, 10_000))).to_bytes().size
+  size = table_of(record_format(1), 100, records(0, each(10, 10_000))).to_bytes().size
   expect 3200 < size < 3240
 }
 
 test "a table that arrives lists the difference" {
-  sent = table_of(numbered_format(1), 300, records(1, 22)).to_bytes()
+  sent = table_of(record_format(1), 300, records(1, 22)).to_bytes()
   expect sent.size <= 9640
-  expect table_of(numbered_format(1), 300, records(0, 21)).minus(Table.from_bytes(sent)).list()
+  expect table_of(record_format(1), 300, records(0, 21)).minus(Table.from_bytes(sent)).list()
     == :complete(Difference { ours: records(0, 1), theirs: records(21, 22) })
 }
 
@@ -71,7 +71,12 @@ test "the bytes of a table stay the same from one version to the next" {
 
 fn digest_of(sent: [u8]) -> Text { codec.hex(sha256.sha256(sent)[..8]) }
 
-fn pinned_estimator() -> Estimator { estimator_of(7, numbered_range(0, 100)) }
+// These aren't the usual records. The digests were taken with values of 7 times the number.
+fn pinned_estimator() -> Estimator {
+  entries =
+    List.filled_by(100, number => Entry { ..record(number), value: record(7 * number).value })
+  estimator_of(7, entries)
+}
 
 test "the bytes of an estimator stay the same from one version to the next" {
   expect digest_of(pinned_estimator().to_bytes()) == "8799f1f237a62d26"
@@ -99,7 +104,7 @@ test "the bytes of an extension stay the same from one version to the next" {
 
 // The digests are of what the last version without a checksum wrote.
 test "bytes from before there was a checksum are refused" {
-  old_table = table_of(numbered_format(1), 300, records(1, 22)).to_bytes()[..9624]
+  old_table = table_of(record_format(1), 300, records(1, 22)).to_bytes()[..9624]
   expect digest_of(old_table) == "02e80485b5e6e138"
   expect Table.from_bytes(old_table) fails Malformed {}
 

@@ -1,7 +1,7 @@
 import iblt { CantShrink, Difference, Entry, Estimator, Format, Table }
-import ./helpers { Step, in_order, numbered_format, records, table_after, table_of }
+import ./helpers { Step, in_order, record, record_format, records, table_after, table_of }
 
-const format = numbered_format(1)
+const format = record_format(1)
 const sizes_of_240 = [4, 8, 12, 16, 20, 24, 40, 48, 60, 80, 120, 240]
 
 test "a copy has the same bytes as a table that was made at its size" {
@@ -31,7 +31,7 @@ test "a refusal says which sizes are allowed" {
 }
 
 test "a table that was read from bytes shrinks with its copies and removals" {
-  (one, two) = (records(1, 2)[0], records(2, 3)[0])
+  (one, two) = (record(1), record(2))
   var kept = table_of(format, 240, [one, one, one])
   kept.remove(two.key, two.value)
   expect Table.from_bytes(kept.to_bytes()).shrunk_to(24).list()

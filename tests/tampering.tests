@@ -5,7 +5,7 @@ import bytes { Bytes }
 import iblt { Estimator, Extension, Format, Malformed, Table }
 import random
 import siphash
-import ./helpers { estimator_of, numbered_format, records, table_of }
+import ./helpers { estimator_of, record_format, records, table_of }
 
 // What a device can send.
 pub type Kind = table | estimator | extension
@@ -21,7 +21,7 @@ pub fn Kind.check(self, received: [u8]) fails Malformed {
 
 // Returns the bytes of one that holds so many records. An extension is to about that many cells.
 pub fn Kind.bytes_of(self, record_count: Int, cell_count: Int, seed: Int = 1) -> List<u8> {
-  (format, held) = (numbered_format(seed), records(0, record_count))
+  (format, held) = (record_format(seed), records(0, record_count))
   match self {
     :table => table_of(format, cell_count, held).to_bytes()
     :estimator => estimator_of(seed, held).to_bytes()
