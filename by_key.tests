@@ -1,6 +1,7 @@
 // Compares listings by key with a plain model, which looks each key up and has its own sort.
 
 import random
+import ./tests/helpers { Between }
 import ./tests/tampering { with_cells_exchanged }
 
 fn comes_before(a: [u8], b: [u8]) -> Bool {
@@ -102,13 +103,10 @@ fn random_table(edit rng: random.Rng, entry_count: Size, cell_count: CellCount) 
   table
 }
 
-type FewCells = Int where 4 <= it <= 300
-type FewEntries = Int where 0 <= it <= 100
-
 test "a listing by key agrees with the model, either way round" (
-  our_count: FewEntries,
-  their_count: FewEntries,
-  cell_count: FewCells,
+  our_count: Between<0, 100>,
+  their_count: Between<0, 100>,
+  cell_count: Between<4, 300>,
   seed: u64,
 ) {
   var rng = random.new(seed)
@@ -137,7 +135,7 @@ test "so does that of a table that's about as full as it can be" {
 }
 
 test "so does that of a forged table, in which two cells of one quarter have changed places" (
-  entry_count: FewEntries,
+  entry_count: Between<0, 100>,
   seed: u64,
 ) {
   var rng = random.new(seed)

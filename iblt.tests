@@ -1,20 +1,12 @@
 import random
+import ./tests/helpers { Step, table_after }
 
 const small = Format { max_key_size: 8, value_size: 1, seed: 1 }
 
-// There are only a few keys and values, so that steps often name the same entry.
-type Step { is_removal: Bool, key: Int where 0 <= it < 6, value: u8 where it < 2 }
+// Six keys of different lengths, each with two values.
+const pool = List.filled_by(12, at => Entry { key: "k".repeat(at / 2).bytes, value: [u8(at % 2)] })
 
-fn Table.apply(edit self, step: Step) {
-  key = "k".repeat(step.key)
-  if step.is_removal { @remove(key, [step.value]) } else { @add(key, [step.value]) }
-}
-
-fn after(steps: [Step]) -> Table {
-  var table = Table.new(small, 13)
-  for step in steps { table.apply(step) }
-  table
-}
+fn after(steps: [Step]) -> Table { table_after(small, 13, pool, steps) }
 
 test "an entry is counted in four cells" {
   var table = Table.new(small, 13)

@@ -1,7 +1,7 @@
 // Compares listings with a plain model of peeling, which knows what each cell holds and so needs
 // no totals or checksums.
 
-import ./tests/helpers { in_order, record, record_format }
+import ./tests/helpers { Between, in_order, record, record_format }
 
 // Returns the numbers of the entries that are never alone in a cell, as others are taken out.
 fn stuck_entries(entry_count: Size, cell_count: CellCount, seed: u64) -> List<Int> {
@@ -52,11 +52,10 @@ fn checked_listing(counts: [Int], cell_count: CellCount, seed: u8) -> Listing {
 }
 
 type Count = Int where -3 <= it <= 3 and it != 0
-type FewCells = Int where 4 <= it <= 40
 
 test "a listing has just the entries that peeling can reach" (
   counts: List<Count>,
-  cell_count: FewCells,
+  cell_count: Between<4, 40>,
   seed: u8,
 ) {
   _ = checked_listing(counts.map(count => Int(count)), cell_count, seed)

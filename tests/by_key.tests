@@ -17,15 +17,16 @@ fn changed(key_number: Int, ours: Int, theirs: Int) -> ChangedKey {
 
 fn holding(entries: [Entry]) -> Table { table_of(record_format(1), 240, entries) }
 
-fn my_table() -> Table { holding(records(0, 100)) }
+fn before_edits() -> Table { holding(records(0, 100)) }
 
-fn their_table() -> Table {
+// Two records were deleted, two were added, and two were changed.
+fn after_edits() -> Table {
   holding(records(2, 7) + records(8, 50) + records(51, 102) + [entry(50, 1050), entry(7, 1007)])
 }
 
 test "each key is only ours, only theirs or changed, in a table or a copy of it" {
   cell_count = each(240, 48)
-  difference = my_table().shrunk_to(cell_count).minus(their_table().shrunk_to(cell_count))
+  difference = before_edits().shrunk_to(cell_count).minus(after_edits().shrunk_to(cell_count))
   expect difference.list_by_key() == :complete(KeyDifference {
     only_ours: records(0, 2),
     only_theirs: records(100, 102),
@@ -36,14 +37,14 @@ test "each key is only ours, only theirs or changed, in a table or a copy of it"
 }
 
 test "subtracting the other way round swaps ours and theirs" {
-  expect their_table().minus(my_table()).list_by_key() == :complete(KeyDifference {
+  expect after_edits().minus(before_edits()).list_by_key() == :complete(KeyDifference {
     only_ours: records(100, 102),
     only_theirs: records(0, 2),
     changed: [changed(7, 1007, 7), changed(50, 1050, 50)],
   })
 }
 
-expect my_table().minus(my_table()).list_by_key() == :complete(KeyDifference {})
+expect before_edits().minus(before_edits()).list_by_key() == :complete(KeyDifference {})
 
 fn hex_entry(hex: Str, value_number: Int) -> Entry {
   Entry { key: codec.from_hex(hex) else panic("that isn't hex"), value: value(value_number) }

@@ -1,14 +1,12 @@
-import iblt { CantExtend, Difference, Extension, Format, OtherContents, Table }
-import ./helpers { Step, in_order, record, record_format, records, table_after, table_of }
+import iblt { CantExtend, Difference, Entry, Extension, Format, OtherContents, Table }
+import ./helpers { Between, Step, in_order, record, record_format, records, table_after, table_of }
 
 const format = record_format(1)
 
-fn our_table() -> Table { table_of(format, 240, records(0, 100)) }
-
-fn their_table() -> Table { table_of(format, 240, records(20, 120)) }
+fn kept_with(entries: [Entry]) -> Table { table_of(format, 240, entries) }
 
 test "a copy that's too small is extended until the listing is complete" {
-  (ours, theirs) = (our_table(), their_table())
+  (ours, theirs) = (kept_with(records(0, 100)), kept_with(records(20, 120)))
   var received = theirs.shrunk_to(24)
   expect ours.shrunk_to(24).minus(received).list() is :incomplete(_)
 
@@ -49,7 +47,7 @@ test "there's an extension only between two sizes that a table shrinks to, one a
 }
 
 test "an extension doesn't join if the records have changed since the copy was sent" {
-  var theirs = their_table()
+  var theirs = kept_with(records(20, 120))
   received = theirs.shrunk_to(24)
   added = record(120)
   theirs.add(added.key, added.value)
@@ -60,7 +58,7 @@ test "an extension doesn't join if the records have changed since the copy was s
 }
 
 test "an extension doesn't join to any other table, and says what differs" {
-  (ours, theirs) = (our_table(), their_table())
+  (ours, theirs) = (kept_with(records(0, 100)), kept_with(records(20, 120)))
   extension = theirs.extension(24, 48)
   expect ours.shrunk_to(24).joined(extension) fails OtherContents {}
   expect ours.shrunk_to(24).minus(theirs.shrunk_to(24)).joined(extension) fails OtherContents {}
@@ -79,7 +77,7 @@ test "an extension doesn't join to any other table, and says what differs" {
 
 // Every cell of the smallest copy keeps its count.
 test "an extension doesn't join if just one value has changed" {
-  var theirs = their_table()
+  var theirs = kept_with(records(20, 120))
   received = theirs.shrunk_to(4)
   edited = record(20)
   theirs.remove(edited.key, edited.value)
@@ -88,29 +86,28 @@ test "an extension doesn't join if just one value has changed" {
 }
 
 test "the refusals say what's wrong" {
-  expect their_table().extension(24, 40) fails e
+  expect kept_with(records(20, 120)).extension(24, 40) fails e
     and "{e}".starts_with("a table of 240 cells has no extension from 24 to 40, ")
   expect "{OtherContents {}}" == "the extension was made for a table with other contents"
 }
 
-type Few = Int where 1 <= it <= 5
-
 test "a copy that's extended twice is the table that's made at that size" (
   steps: List<Step>,
-  quarter_size: Few,
-  more: [Few; 3],
+  quarter_size: Between<1, 5>,
+  more: [Between<1, 5>; 3],
   spare_key_size: u8,
   seed: u64,
 ) {
+  pool = records(0, 40)
   wide = Format { max_key_size: 8 + Int(spare_key_size), value_size: 4, seed }
   first = 4 * quarter_size
   second = first * (1 + more[0])
   third = second * (1 + more[1])
-  kept = table_after(wide, third * more[2], steps)
+  kept = table_after(wide, third * more[2], pool, steps)
 
   once = kept.shrunk_to(first).joined(kept.extension(first, second))
-  expect once == table_after(wide, second, steps)
-  expect once.joined(kept.extension(second, third)) == table_after(wide, third, steps)
+  expect once == table_after(wide, second, pool, steps)
+  expect once.joined(kept.extension(second, third)) == table_after(wide, third, pool, steps)
 }
 
 test "an empty table's extension reads back and joins" {

@@ -40,13 +40,15 @@ pub fn in_order(difference: Difference) -> Difference {
   }
 }
 
-// There are only a few records, so that steps often name the same one.
-pub data Step { is_removal: Bool, number: Int where 0 <= it < 40 }
+// Adds or removes one entry of a pool. Keep the pool small, so that steps often name the same one.
+pub data Step { is_removal: Bool, choice: u8 }
 
-pub fn table_after(format: Format, cell_count: Int, steps: [Step]) -> Table {
+pub fn Step.position_in(self, pool: [Entry]) -> Int { Int(@choice) % pool.size }
+
+pub fn table_after(format: Format, cell_count: Int, pool: [Entry], steps: [Step]) -> Table {
   var table = Table.new(format, cell_count)
   for step in steps {
-    Entry { key, value, .. } = record(step.number)
+    Entry { key, value, .. } = pool[step.position_in(pool)]
     if step.is_removal { table.remove(key, value) } else { table.add(key, value) }
   }
 

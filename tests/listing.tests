@@ -1,5 +1,5 @@
 import iblt { Difference, Entry, Format, Table }
-import ./helpers { in_order, record, record_format, records, table_of }
+import ./helpers { Between, Step, in_order, record, record_format, records, table_after, table_of }
 
 const names = Format { max_key_size: 10, value_size: 2, seed: 1 }
 
@@ -77,19 +77,15 @@ test "entries whose counts cancel don't make a table look empty" {
   expect table.list() == :incomplete(Difference {})
 }
 
-type Step { is_removal: Bool, number: Int where 0 <= it < 12 }
-type FewCells = Int where 4 <= it <= 40
-
 test "a listing agrees with a plain count of each entry, and is complete exactly when it has them all" (
   steps: List<Step>,
-  cell_count: FewCells,
+  cell_count: Between<4, 40>,
   seed: u8,
 ) {
-  var table = Table.new(record_format(seed), cell_count), counts = [0; 12]
+  pool = records(0, 12)
+  var counts = List.filled(pool.size, 0)
   for step in steps {
-    Entry { key, value, .. } = record(step.number)
-    if step.is_removal { table.remove(key, value) } else { table.add(key, value) }
-    counts[step.number] += if step.is_removal { -1 } else { 1 }
+    counts[step.position_in(pool)] += if step.is_removal { -1 } else { 1 }
   }
 
   var expected = Difference {}
@@ -103,7 +99,7 @@ test "a listing agrees with a plain count of each entry, and is complete exactly
     }
   }
 
-  match table.list() {
+  match table_after(record_format(seed), cell_count, pool, steps).list() {
     :complete(found) => expect in_order(found) == expected
     :incomplete(found) => {
       expect in_order(found) != expected

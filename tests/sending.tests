@@ -41,7 +41,7 @@ test "an extension reads back, and takes at most 100 bytes more than its cells d
 ) {
   wide = Format { max_key_size: 8 + Int(spare_key_size), value_size: 4, seed }
   (from, to) = (4 * quarter_size, 4 * quarter_size * (1 + more))
-  kept = table_after(wide, to, steps)
+  kept = table_after(wide, to, records(0, 40), steps)
   sent = kept.extension(from, to).to_bytes()
   expect Extension.from_bytes(sent) == kept.extension(from, to)
 

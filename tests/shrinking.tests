@@ -1,5 +1,5 @@
 import iblt { CantShrink, Difference, Entry, Estimator, Format, Table }
-import ./helpers { Step, in_order, record, record_format, records, table_after, table_of }
+import ./helpers { Between, Step, in_order, record, record_format, records, table_after, table_of }
 
 const format = record_format(1)
 const sizes_of_240 = [4, 8, 12, 16, 20, 24, 40, 48, 60, 80, 120, 240]
@@ -38,20 +38,21 @@ test "a table that was read from bytes shrinks with its copies and removals" {
     == :complete(Difference { ours: [Entry { ..one, copies: 3 }], theirs: [two] })
 }
 
-type Few = Int where 1 <= it <= 12
-
 test "a shrunk difference is the difference of tables that were made at that size" (
   ours: List<Step>,
   theirs: List<Step>,
-  quarter_size: Few,
-  factor: Few,
+  quarter_size: Between<1, 12>,
+  factor: Between<1, 12>,
   spare_key_size: u8,
   seed: u64,
 ) {
+  pool = records(0, 40)
   wide = Format { max_key_size: 8 + Int(spare_key_size), value_size: 4, seed }
   (small, large) = (4 * quarter_size, 4 * quarter_size * factor)
-  expect table_after(wide, large, ours).minus(table_after(wide, large, theirs)).shrunk_to(small)
-    == table_after(wide, small, ours).minus(table_after(wide, small, theirs))
+  expect table_after(wide, large, pool, ours)
+      .minus(table_after(wide, large, pool, theirs))
+      .shrunk_to(small)
+    == table_after(wide, small, pool, ours).minus(table_after(wide, small, pool, theirs))
 }
 
 test "the size for a number of cells is the smallest that has at least that many" {
