@@ -1,3 +1,5 @@
+// iblt.tests also compares listings with a model of peeling, which needs private names.
+
 import iblt { Difference, Entry, Format, Table }
 import ./helpers { Between, Step, in_order, record, record_format, records, table_after, table_of }
 
