@@ -162,19 +162,27 @@ fn KeyDifference.report(
   }
 }
 
+// These three only serve the proof, but they can't go in proofs/. A `proved require` names them,
+// and importers would then refuse it as malformed.
+
+// Whether the entries are in order of their keys, with the lowest last.
 spec fn is_stack(entries: [Entry]) -> Bool { entries.sorted((a, b) => a.key > b.key) }
 
+// Whether these could be the two sides of a listing.
 spec fn are_listable(ours: [Entry], theirs: [Entry]) -> Bool {
   (every entry in ours + theirs { entry.copies >= 1 }) and every our in ours {
     every their in theirs { our.key != their.key or our.value != their.value }
   }
 }
 
+// Whether every key that's been reported comes before this one.
 spec fn KeyDifference.is_below(self, key: [u8]) -> Bool {
   (@only_ours + @only_theirs).all(entry => entry.key < key)
     and @changed.all(changed => changed.key < key)
     and @repeated.all(repeated => repeated.key < key)
 }
+
+// The terms of the claims above. Those that are public are for importers' proofs (see iblt.stet).
 
 // Whether these keys have exactly the listed entries, and each is reported once, as the right kind
 // and in the right place.
@@ -184,6 +192,7 @@ pub spec fn KeyDifference.is_grouping_of(self, listed: Difference) -> Bool {
     and @is_well_formed()
 }
 
+// Whether these keys could be the grouping of some listing.
 pub spec fn KeyDifference.is_well_formed(self) -> Bool {
   @has_no_key_twice() and @has_right_kinds() and @is_in_order()
 }
@@ -205,12 +214,14 @@ pub spec fn KeyDifference.times_ours(self, entry: Entry) -> Int {
     + @repeated.sum(repeated => repeated.ours.count_of(entry))
 }
 
+// The same, for theirs.
 pub spec fn KeyDifference.times_theirs(self, entry: Entry) -> Int {
   @only_theirs.count_of(entry)
     + @changed.count(changed => entry == Entry { key: changed.key, value: changed.theirs })
     + @repeated.sum(repeated => repeated.theirs.count_of(entry))
 }
 
+// How many times this key is reported, over all four kinds.
 pub spec fn KeyDifference.times_reported(self, key: [u8]) -> Int {
   @only_ours.count(entry => entry.key == key)
     + @only_theirs.count(entry => entry.key == key)
@@ -222,6 +233,7 @@ pub spec fn KeyDifference.has_no_key_twice(self) -> Bool {
   every key: List<u8> { @times_reported(key) <= 1 }
 }
 
+// Whether each key has the values and copies that its kind calls for.
 pub spec fn KeyDifference.has_right_kinds(self) -> Bool {
   (every entry in @only_ours + @only_theirs { entry.copies == 1 })
     and (every changed in @changed { changed.ours != changed.theirs })
@@ -232,6 +244,7 @@ pub spec fn KeyDifference.has_right_kinds(self) -> Bool {
     }
 }
 
+// Whether the keys of each kind are in rising order.
 pub spec fn KeyDifference.is_in_order(self) -> Bool {
   @only_ours.sorted((a, b) => a.key < b.key)
     and @only_theirs.sorted((a, b) => a.key < b.key)
@@ -248,6 +261,7 @@ spec fn has_several(entries: [Entry]) -> Bool {
   entries.size > 1 or entries.any(entry => entry.copies > 1)
 }
 
+// Whether none of these entries has the key of one of the others.
 pub spec fn shares_no_key(entries: [Entry], others: [Entry]) -> Bool {
   every entry in entries {
     every other in others { other.key != entry.key }

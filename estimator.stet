@@ -134,6 +134,9 @@ fn pull_of(seed: u64, key: [u8], value: [u8]) -> (Size, u16) {
   (Int(bits % counter_count), if bits >> 63 == 0 { 1 } else { 0xffff })
 }
 
+// The terms of the claims above. Those that are public are for importers' proofs (see iblt.stet).
+
+// Lets a claim outside this module speak of the counters, whose field is private.
 pub spec fn Estimator.all_counters(self) -> [u16] { @counters }
 
 // What a counter holds when its exact total is this number.
@@ -161,6 +164,7 @@ pub spec fn pull_on(seed: u64, key: [u8], value: [u8], at: Int) -> Int {
   if at != counter { 0 } else if pull == 1 { 1 } else { -1 }
 }
 
+// The estimate, before it's limited to 3 billion.
 pub spec fn Estimator.squared_distance(self, theirs: Estimator) -> Int {
   range_list(0, counter_count).sum(at => @squared_gap(theirs, at))
 }
@@ -171,6 +175,7 @@ pub spec fn Estimator.squared_gap(self, theirs: Estimator, at: Int) -> Int {
   gap * gap
 }
 
+// How far our counter at this position is ahead of theirs, counting upward and wrapping.
 pub spec fn Estimator.lead(self, theirs: Estimator, at: Int) -> Int {
   wrapped(Int(@counters.get(at) else 0) - Int(theirs.counters.get(at) else 0))
 }

@@ -113,7 +113,8 @@ fn weighted_total(words: [Residue]) -> Residue {
   total
 }
 
-// Whether the extension's cells are those of this larger copy.
+// Whether the extension's cells are those of this larger copy. It's public for importers' proofs
+// (see iblt.stet).
 pub spec fn Extension.is_extra_of(self, larger: Table) -> Bool {
   larger.format == @format
     and larger.cell_count == @to

@@ -215,12 +215,19 @@ inline fn Table.add_copies(edit self, key: [u8], value: [u8], copies: Int) {
 }
 
 // The claims are written in terms of these definitions, which are never compiled.
+//
+// Here and in the other parts, a spec function or a lemma is public so that an importer can use it,
+// to build on a call's claims or to claim a law of proved.stet. So it's part of the package's
+// interface, even if nothing here calls it, and a change to it can break a caller's proof.
 
+// Lets a claim outside this module speak of the cells, whose field is private.
 pub spec fn Table.all_words(self) -> [Int] { @words }
 
-// What a word of a cell holds when its exact total is this number.
+// What a word of a cell holds when its exact total is this number. It's named again here because
+// importers can't reach residue.stet.
 pub spec fn reduced(total: Int) -> Int { residue.reduced(total) }
 
+// Whether the tables were set up alike, so that one can be subtracted from the other.
 pub spec fn Table.is_like(self, other: Table) -> Bool {
   @format == other.format and @cell_count == other.cell_count
 }

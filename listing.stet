@@ -122,6 +122,8 @@ fn Table.sole_entry(self, cell: Size) -> Entry? {
   Entry { key, value, copies: residue.signed(count) }
 }
 
+// The terms of the claims above. Those that are public are for importers' proofs (see iblt.stet).
+
 // Whether every word of every cell is just what these entries would make it.
 pub spec fn Table.consists_of(self, difference: Difference) -> Bool {
   every at, word in @words { word == reduced(@share_of(difference, at)) }
@@ -134,6 +136,7 @@ pub spec fn Table.could_hold(self, difference: Difference) -> Bool {
   }
 }
 
+// What these entries add to the word at this position. Theirs count as negative.
 spec fn Table.share_of(self, difference: Difference, at: Int) -> Int {
   @share_of_side(difference.ours, at) - @share_of_side(difference.theirs, at)
 }
@@ -181,12 +184,14 @@ pub spec fn Table.is_stuck(self) -> Bool {
   }
 }
 
+// Whether each of these entries has a cell that's empty in this table.
 pub spec fn Table.has_empty_cell_for_each(self, difference: Difference) -> Bool {
   every entry in difference.ours + difference.theirs {
     hashing.cells_of(@format.hash_of(entry), @cell_count).any(cell => @is_clear(cell))
   }
 }
 
+// Whether no entry is here twice, on one side or on both.
 pub spec fn Difference.has_no_repeats(self) -> Bool {
   (@ours + @theirs).all_distinct(entry => (entry.key, entry.value))
 }

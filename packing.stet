@@ -34,7 +34,10 @@ pub fn word_at(at: WordIndex, key: [u8], value: [u8], hash: u64) -> Residue {
   start = (at - header_words) * bytes_per_word
   low = window(value, start)
   high = window(key, start - value.size)
-  prove low.size + high.size <= bytes_per_word  // So the marker is below the modulus.
+
+  // So the marker is below the modulus. Keep this line, though `stet prove` has a note about it and
+  // passes without it, or a caller's release takes about twice as long.
+  prove low.size + high.size <= bytes_per_word
   marker = u64(1) << (8 * (low.size + high.size))
   Int(low.load_le64_padded() | (high.load_le64_padded() << (8 * low.size)) | marker)
 }

@@ -85,6 +85,8 @@ fn splits_evenly(smaller: Int, larger: Int) -> Bool {
   smaller > 0 and smaller % hashing.cells_per_entry == 0 and larger % smaller == 0
 }
 
+// The terms of the claims above. Those that are public are for importers' proofs (see iblt.stet).
+
 // Whether a table of `kept` cells can shrink to this size.
 pub spec fn is_size_of(size: Int, kept: Int) -> Bool {
   size > 0 and (size == kept or (size % 4 == 0 and kept % size == 0))

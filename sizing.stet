@@ -21,6 +21,7 @@ pub fn cells_for(difference_size: DifferenceSize) -> CellCount {
   max(hashing.cells_per_entry, max(against_ties, against_overload))
 }
 
+// This is public for importers' proofs (see iblt.stet).
 pub proof fn more_entries_never_get_fewer_cells(fewer: DifferenceSize, more: DifferenceSize) {
   require fewer <= more
   claim cells_for(fewer) <= cells_for(more)

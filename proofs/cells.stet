@@ -79,6 +79,8 @@ proof fn settled_cells_stay_settled(table: Table, is_peeled: [Bool], peeled: Int
   }
 }
 
+// Two entries that add the same to every word are the same entry. It's public so that an importer
+// can claim `entries_that_differ_never_cancel`, as proved.stet does.
 pub proof fn shares_belong_to_one_entry(
   table: Table,
   key: [u8],
@@ -86,6 +88,9 @@ pub proof fn shares_belong_to_one_entry(
   other_key: [u8],
   other_value: [u8],
 ) {
+  // This spells out `Format.fits`. A lemma's slices can be longer than real ones, so passing them
+  // to real code before they're bounded would make its proof conditional. Everything would still
+  // pass here, but `stet publish` would leave importers to prove all of the package's claims again.
   require key.size <= table.format.max_key_size, other_key.size <= table.format.max_key_size
   require value.size == other_value.size == table.format.value_size
   require every at in 0..table.all_words().size {

@@ -1,13 +1,16 @@
-// The lemmas about a table's smaller copies, for the laws in proved.stet.
+// The lemmas about a table's smaller copies, for the laws in proved.stet. They're public so that an
+// importer can claim those laws too.
 
 part of iblt
 
+// An empty table is the copy of any larger empty one that can shrink to its size.
 pub proof fn empty_shrinks_to_empty(small: Table, kept: Table) {
   require small.format == kept.format, is_size_of(small.cell_count, kept.cell_count)
   require small.is_empty(), kept.is_empty()
   claim small.is_shrunk_from(kept)
 }
 
+// A copy is still a copy after both tables gain or lose the same entry.
 pub proof fn changes_keep_a_copy(
   small: Table,
   kept: Table,
@@ -41,6 +44,7 @@ pub proof fn changes_keep_a_copy(
   )
 }
 
+// The difference of two copies is a copy of the difference.
 pub proof fn subtracting_keeps_a_copy(
   small: Table,
   whole: Table,
@@ -75,6 +79,7 @@ pub proof fn subtracting_keeps_a_copy(
   )
 }
 
+// The smaller of two copies is a copy of the larger, if one size is a multiple of the other.
 pub proof fn copy_of_a_copy(smaller: Table, larger: Table, kept: Table) {
   require smaller.is_shrunk_from(kept), larger.is_shrunk_from(kept)
   require is_step_of(smaller.cell_count, larger.cell_count, kept.cell_count)
@@ -92,6 +97,7 @@ pub proof fn copy_of_a_copy(smaller: Table, larger: Table, kept: Table) {
   )
 }
 
+// Only one table has both this smaller copy and this extension.
 pub proof fn both_parts_decide_a_table(a: Table, b: Table, smaller: Table, extension: Extension) {
   require smaller.cell_count == extension.from, smaller.is_shrunk_from(a), smaller.is_shrunk_from(b)
   require extension.is_extra_of(a), extension.is_extra_of(b)

@@ -4,6 +4,7 @@
 
 part of iblt
 
+// This and `is_opposite_of` are public so that an importer can claim the law, as proved.stet does.
 pub proof fn opposite_tables_list_alike_by_key(one: Table, other: Table) {
   require one.is_opposite_of(other)
   require one.list_by_key() returns _, other.list_by_key() returns _
@@ -17,6 +18,7 @@ pub proof fn opposite_tables_list_alike_by_key(one: Table, other: Table) {
   }
 }
 
+// Whether each word is the negative of the other table's, as after subtracting the other way round.
 pub spec fn Table.is_opposite_of(self, other: Table) -> Bool {
   @is_like(other) and every at, word in @words { word == reduced(-other.words[at]) }
 }
