@@ -165,6 +165,13 @@ spec fn Format.hash_of(self, entry: Entry) -> u64 {
   hashing.hash_entry(@seed, entry.key, entry.value)
 }
 
+// The four cells that an entry goes in, in a table of this size.
+spec fn Format.cells_of(self, entry: Entry, cell_count: CellCount) -> [Int; 4] {
+  hashing.cells_of(@hash_of(entry), cell_count)
+}
+
+spec fn Table.cells_of(self, entry: Entry) -> [Int; 4] { @format.cells_of(entry, @cell_count) }
+
 // Whether this table is what's left of `whole` when these entries are taken out.
 pub spec fn Table.is_rest_of(self, whole: Table, taken: Difference) -> Bool {
   @is_like(whole)
@@ -176,7 +183,7 @@ pub spec fn Table.is_rest_of(self, whole: Table, taken: Difference) -> Bool {
 pub spec fn Table.is_stuck(self) -> Bool {
   every cell in 0..@cell_count {
     every entry: Entry {
-      cells = hashing.cells_of(@format.hash_of(entry), @cell_count)
+      cells = @cells_of(entry)
       if cells.has(cell) and @format.is_just(@cell(cell), entry) {
         cells.any(other => @is_clear(other))
       }
@@ -187,7 +194,7 @@ pub spec fn Table.is_stuck(self) -> Bool {
 // Whether each of these entries has a cell that's empty in this table.
 pub spec fn Table.has_empty_cell_for_each(self, difference: Difference) -> Bool {
   every entry in difference.ours + difference.theirs {
-    hashing.cells_of(@format.hash_of(entry), @cell_count).any(cell => @is_clear(cell))
+    @cells_of(entry).any(cell => @is_clear(cell))
   }
 }
 

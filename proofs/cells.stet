@@ -38,22 +38,21 @@ spec fn Table.marks_empty_cells(self, is_peeled: [Bool]) -> Bool {
 }
 
 spec fn Table.marks_a_cell_of_each(self, is_peeled: [Bool], found: Difference) -> Bool {
-  is_peeled.size == @cell_count and every entry in found.ours + found.theirs {
-    hashing.cells_of(@format.hash_of(entry), @cell_count).any(cell => is_peeled[cell])
-  }
+  is_peeled.size == @cell_count
+    and every entry in found.ours + found.theirs { @cells_of(entry).any(cell => is_peeled[cell]) }
 }
 
 // Whether a cell with these totals has no need to be looked at again until they change.
 spec fn Format.is_settled(self, totals: [Residue], cell: Int, is_peeled: [Bool]) -> Bool {
   4 <= is_peeled.size < 1 << 32 and every entry: Entry {
-    cells = hashing.cells_of(@hash_of(entry), is_peeled.size)
+    cells = @cells_of(entry, is_peeled.size)
     if cells.has(cell) and @is_just(totals, entry) { cells.any(other => is_peeled[other]) }
   }
 }
 
 proof fn peeling_clears_the_cell(before: Table, after: Table, cell: Int, entry: Entry) {
   require before.format.is_just(before.cell(cell), entry)
-  require hashing.cells_of(before.format.hash_of(entry), before.cell_count).has(cell)
+  require before.cells_of(entry).has(cell)
   require after.has_gained(before, entry.key, entry.value, -entry.copies)
   claim after.is_clear(cell)
 
@@ -64,7 +63,7 @@ proof fn peeling_clears_the_cell(before: Table, after: Table, cell: Int, entry: 
 proof fn other_cells_are_unchanged(before: Table, after: Table, entry: Entry) {
   require after.has_gained(before, entry.key, entry.value, -entry.copies)
 
-  spec cells = hashing.cells_of(before.format.hash_of(entry), before.cell_count)
+  spec cells = before.cells_of(entry)
   claim every cell in 0..before.cell_count {
     cells.has(cell) or after.cell(cell) == before.cell(cell)
   }

@@ -2,17 +2,18 @@
 
 part of quarters
 
-// This covers both adding copies of an entry and subtracting a table.
+// This covers both adding copies of an entry and subtracting a table, which is adding -1 copies of
+// it.
 pub proof fn combining_keeps_the_balance(
   combined: [Int],
   a: [Int],
   b: [Int],
-  factor: Int,
+  copies: Int,
   cell_count: Int,
   width: Int,
 ) {
   require combined.size == a.size == b.size
-  require every at, word in combined { word == reduced(a[at] + factor * b[at]) }
+  require every at, word in combined { word == reduced(a[at] + copies * b[at]) }
   require is_balanced(a, cell_count, width), is_balanced(b, cell_count, width)
   claim is_balanced(combined, cell_count, width)
 
@@ -20,7 +21,7 @@ pub proof fn combining_keeps_the_balance(
     every quarter in 0..4 {
       quarter_total(combined, cell_count, width, column, quarter) == reduced(
         quarter_total(a, cell_count, width, column, quarter)
-          + factor * quarter_total(b, cell_count, width, column, quarter)
+          + copies * quarter_total(b, cell_count, width, column, quarter)
       )
     }
   } by {
@@ -28,7 +29,7 @@ pub proof fn combining_keeps_the_balance(
       combined,
       a,
       b,
-      factor,
+      copies,
       width,
       column,
       cell_count * quarter / 4,
@@ -41,21 +42,21 @@ proof fn sums_combine(
   combined: [Int],
   a: [Int],
   b: [Int],
-  factor: Int,
+  copies: Int,
   width: Int,
   column: Int,
   from: Int,
   to: Int,
 ) {
   require combined.size == a.size == b.size
-  require every at, word in combined { word == reduced(a[at] + factor * b[at]) }
+  require every at, word in combined { word == reduced(a[at] + copies * b[at]) }
   claim reduced(column_sum(combined, width, column, from, to)) == reduced(
-    column_sum(a, width, column, from, to) + factor * column_sum(b, width, column, from, to)
+    column_sum(a, width, column, from, to) + copies * column_sum(b, width, column, from, to)
   )
   decreases to - from
 
   if from < to {
-    sums_combine(combined, a, b, factor, width, column, from, to - 1)
+    sums_combine(combined, a, b, copies, width, column, from, to - 1)
 
     // The last cell is added by arithmetic alone, which is quicker to prove without the lists.
     at = (to - 1) * width + column
@@ -65,14 +66,14 @@ proof fn sums_combine(
       column_sum(b, width, column, from, to - 1),
       a.get(at) else 0,
       b.get(at) else 0,
-      factor,
+      copies,
     )
   }
 }
 
-proof fn totals_combine(total: Int, a_total: Int, b_total: Int, a: Int, b: Int, factor: Int) {
-  require reduced(total) == reduced(a_total + factor * b_total)
-  claim reduced(total + reduced(a + factor * b)) == reduced(a_total + a + factor * (b_total + b))
+proof fn totals_combine(total: Int, a_total: Int, b_total: Int, a: Int, b: Int, copies: Int) {
+  require reduced(total) == reduced(a_total + copies * b_total)
+  claim reduced(total + reduced(a + copies * b)) == reduced(a_total + a + copies * (b_total + b))
 }
 
 // The words of a table that holds just one entry, whose own words are `entry`.

@@ -38,10 +38,6 @@ proof fn opposite_tables_list_alike(one: Table, other: Table) {
   prove passes == other_passes
 }
 
-spec fn Table.cells_of(self, entry: Entry) -> [Int] {
-  hashing.cells_of(@format.hash_of(entry), @cell_count).map(cell => Int(cell))
-}
-
 proof fn peeling_stays_opposite(one: Table, other: Table, passes: Int) {
   require one.is_opposite_of(other), passes >= 0
   require Table.list.given(one).reaches(passes), Table.list.given(other).reaches(passes)
