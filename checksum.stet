@@ -5,6 +5,8 @@ import siphash
 
 const checksum_size = 8
 
+pub type Checksum = [u8; checksum_size]
+
 // Returns these bytes, followed by their checksum.
 pub fn append(take contents: List<u8>) -> List<u8> {
   claim result == old contents + checksum_of(old contents)
@@ -31,6 +33,6 @@ pub spec fn is_right(encoded: [u8]) -> Bool {
 
 // This isn't a CRC, because that's linear, and so is weaker against some kinds of damage than
 // others, such as blocks that are exchanged at certain distances.
-pub fn checksum_of(contents: [u8]) -> [u8; checksum_size] {
+pub fn checksum_of(contents: [u8]) -> Checksum {
   siphash.siphash13([0; 16], 0, contents).le_bytes()
 }

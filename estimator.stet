@@ -115,14 +115,13 @@ pub fn Estimator.suggest_cells(self, theirs: Estimator, max_cells: Int) -> CellC
 }
 
 // Writes the estimator with a checksum, to send or to save. That takes about 2 KB at most.
-pub fn Estimator.to_bytes(self) -> List<u8> { checksum.append(bytes.encode(self)) }
+pub fn Estimator.to_bytes(self) -> List<u8> { encode_with_checksum(self) }
 
 // Reads what `to_bytes` wrote. It refuses bytes that were damaged.
 pub fn Estimator.from_bytes(encoded: [u8]) -> Estimator fails Malformed {
   claim if succeeds { checksum.is_right(encoded) }
 
-  contents = checksum.strip(encoded) else fail Malformed {}
-  bytes.try_decode<Estimator>(contents) else fail Malformed {}
+  decode_with_checksum<Estimator>(encoded)
 }
 
 // Returns the counter that an entry pulls, and 1 or the 16-bit form of -1.

@@ -8,7 +8,7 @@ pub type Extension {
   pub readonly from: CellCount,
   pub readonly to: CellCount,
   // Of the smaller copy. Joined to any other table, the cells would give nonsense that adds up.
-  fingerprint: [u8; 8],
+  fingerprint: checksum.Checksum,
   total: Residue,
   words: List<Residue>,
 }
@@ -91,19 +91,18 @@ pub fn Table.joined(self, extension: Extension) -> Table fails Mismatch | OtherC
 
 // Writes the extension with a checksum. That takes what its `to - from` cells take in a table, and
 // at most 100 bytes more.
-pub fn Extension.to_bytes(self) -> List<u8> { checksum.append(bytes.encode(self)) }
+pub fn Extension.to_bytes(self) -> List<u8> { encode_with_checksum(self) }
 
 // Reads what `to_bytes` wrote. It refuses bytes that were damaged, and cells that don't add up even
 // if their checksum is right.
 pub fn Extension.from_bytes(encoded: [u8]) -> Extension fails Malformed {
   claim if succeeds { checksum.is_right(encoded) }
 
-  contents = checksum.strip(encoded) else fail Malformed {}
-  bytes.try_decode<Extension>(contents) else fail Malformed {}
+  decode_with_checksum<Extension>(encoded)
 }
 
 // This is the checksum that the table's bytes end with, so it's the same in every version.
-fn Table.fingerprint(self) -> [u8; 8] { checksum.checksum_of(bytes.encode(self)) }
+fn Table.fingerprint(self) -> checksum.Checksum { checksum.checksum_of(bytes.encode(self)) }
 
 // Weighs each word by a different power of 37, so that words which change places show too. That's
 // the smallest number whose powers reach every residue but 0.

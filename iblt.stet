@@ -10,6 +10,7 @@ part by_key
 part estimator
 part extension
 part listing
+part sending
 part shrinking
 part sizing
 part proofs/by_key
@@ -81,13 +82,6 @@ Mismatch is Shown {
   }
 }
 
-// Bytes that aren't what `to_bytes` writes.
-pub data Malformed {}
-
-Malformed is Shown {
-  fn text(self) -> Text { "the bytes are cut short, damaged or of another kind" }
-}
-
 // Whether a table of this format can hold this entry.
 pub fn Format.fits(self, key: [u8], value: [u8]) -> Bool {
   key.size <= @max_key_size and value.size == @value_size
@@ -151,15 +145,14 @@ pub fn Table.minus(self, theirs: Table) -> Table fails Mismatch {
 
 // Writes the table with its format and a checksum, to send, to save or to put in a message. A cell
 // takes 16 bytes, and 8 more for every 7 bytes of key and value.
-pub fn Table.to_bytes(self) -> List<u8> { checksum.append(bytes.encode(self)) }
+pub fn Table.to_bytes(self) -> List<u8> { encode_with_checksum(self) }
 
 // Reads what `to_bytes` wrote. It refuses bytes that were damaged, and cells that don't add up even
 // if their checksum is right.
 pub fn Table.from_bytes(encoded: [u8]) -> Table fails Malformed {
   claim if succeeds { checksum.is_right(encoded) }
 
-  contents = checksum.strip(encoded) else fail Malformed {}
-  table = bytes.try_decode<Table>(contents) else fail Malformed {}
+  table = decode_with_checksum<Table>(encoded)
 
   // Cells that were all wiped before the checksum was computed still add up. But a table that's
   // really empty is written in fewer bytes, with one for each word.
