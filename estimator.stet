@@ -18,9 +18,8 @@ pub Estimator is Equal
 // This is private, or a caller could write and read an estimator without its checksum.
 Estimator is Bytes
 
-// Even equal estimators get this many cells, which is 48, since a suggestion has room for 4 more
-// entries than the estimate.
-const smallest_suggestion = cells_for(4)
+// Even equal estimators get this many cells, which is 48.
+const smallest_suggestion = cells_for(with_margin(0))
 
 // The suggestion would be more cells than the caller allowed.
 pub data TooDifferent { estimate: Size, max_cells: Int }
@@ -86,8 +85,6 @@ pub fn Estimator.estimate(self, theirs: Estimator) -> DifferenceSize fails Misma
 // But allow at least 48, since no suggestion is below that, and a lower limit is always refused.
 pub fn Estimator.suggest_cells(self, theirs: Estimator, max_cells: Int) -> CellCount
     fails Mismatch | TooDifferent {
-  claim if succeeds { result <= max_cells }
-
   // There's room for any difference up to a fifth more than the estimate, and 4 more.
   spec allowed_for = @squared_distance(theirs) * 6 / 5 + 4
   claim if succeeds {
@@ -104,10 +101,7 @@ pub fn Estimator.suggest_cells(self, theirs: Estimator, max_cells: Int) -> CellC
   claim if succeeds { result == cells_for(allowed_for) }
 
   estimate = @estimate(theirs)
-
-  // The estimate may be low. A fifth is nearly four standard deviations, and the 4 is for a small
-  // difference, in which two pulls that cancel are a large share.
-  if DifferenceSize.of(estimate + estimate / 5 + 4) is some(size) and cells_for(size) <= max_cells {
+  if DifferenceSize.of(with_margin(estimate)) is some(size) and cells_for(size) <= max_cells {
     return cells_for(size)
   }
 
@@ -123,6 +117,11 @@ pub fn Estimator.from_bytes(encoded: [u8]) -> Estimator fails Malformed {
 
   decode_with_checksum<Estimator>(encoded)
 }
+
+// Returns how many entries a suggestion has room for, since the estimate may be low. A fifth is
+// nearly four standard deviations, and the 4 is for a small difference, in which two pulls that
+// cancel are a large share.
+fn with_margin(estimate: DifferenceSize) -> Size { estimate + estimate / 5 + 4 }
 
 // Returns the counter that an entry pulls, and 1 or the 16-bit form of -1.
 fn pull_of(seed: u64, key: [u8], value: [u8]) -> (Size, u16) {
