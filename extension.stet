@@ -58,7 +58,7 @@ pub fn Table.extension(self, from: Int, to: Int) -> Extension fails CantExtend {
   }
 
   larger = @folded(to)
-  words = quarters.extra_cells(larger.words, from, to / from, @format.words_per_cell())
+  words = folding.extra_cells(larger.words, from, to / from, @format.words_per_cell())
   Extension {
     format: @format,
     from,
@@ -84,8 +84,8 @@ pub fn Table.joined(self, extension: Extension) -> Table fails Mismatch | OtherC
   if @fingerprint() != extension.fingerprint { fail OtherContents {} }
 
   (factor, width) = (extension.to / extension.from, @format.words_per_cell())
-  words = quarters.unfold(@words, extension.words, @cell_count, factor, width)
-  proof quarters.folding_keeps_the_balance(@words, words, @cell_count, factor, width)
+  words = folding.unfold(@words, extension.words, @cell_count, factor, width)
+  proof folding.folding_keeps_the_balance(@words, words, @cell_count, factor, width)
   Table { format: @format, cell_count: extension.to, words }
 }
 
@@ -117,5 +117,5 @@ fn weighted_total(words: [Residue]) -> Residue {
 pub spec fn Extension.is_extra_of(self, larger: Table) -> Bool {
   larger.format == @format
     and larger.cell_count == @to
-    and quarters.is_extra(@words, larger.words, @from, @to / @from, @format.words_per_cell())
+    and folding.is_extra(@words, larger.words, @from, @to / @from, @format.words_per_cell())
 }

@@ -1,10 +1,15 @@
-// Turns a table's words into those of a smaller table.
+// Turns a table's words into those of a smaller table, and back again.
 //
 // An entry's place in a quarter is its hash scaled to the quarter's size. So if each quarter is
 // made `factor` times smaller, the entries of `factor` neighbouring cells all land in one. Those
 // cells are called a group, and their total is the smaller table's cell.
 
-part of quarters
+part proofs/folding
+
+import ./hashing { CellCount }
+import ./packing { WordIndex }
+import ./quarters { add_up, column_sum, is_balanced, quarter_total }
+import ./residue { Residue, reduced }
 
 // Returns the total of each group. A cell has `width` words.
 pub fn fold(

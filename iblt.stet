@@ -20,6 +20,7 @@ part proofs/swapping
 
 import bytes { Bytes }
 import ./checksum
+import ./folding
 import ./hashing
 import ./packing
 import ./quarters { quarters_agree }

@@ -1,7 +1,9 @@
 // Checks that a table's cells add up. Each entry is in one cell of each quarter of the table, so
 // all four quarters have the same totals, unless something else has written to them.
+//
+// folding.stet adds up runs of cells in the same way, and so shares the sums here and their lemmas.
 
-part folding, proofs/folding, proofs/quarters
+part proofs/quarters
 
 import ./hashing { CellCount }
 import ./packing { WordIndex }
@@ -28,7 +30,8 @@ pub fn quarters_agree(words: [Residue], cell_count: CellCount, width: WordIndex)
   true
 }
 
-fn add_up(words: [Residue], width: WordIndex, column: Size, from: Size, to: Size) -> Residue {
+// Returns one word's total over the cells from `from`, up to but not including `to`.
+pub fn add_up(words: [Residue], width: WordIndex, column: Size, from: Size, to: Size) -> Residue {
   require column < width, from <= to < 1 << 32, to * width <= words.size
   claim result == reduced(column_sum(words, width, column, from, to))
 
@@ -47,12 +50,19 @@ pub spec fn is_balanced(words: [Int], cell_count: Int, width: Int) -> Bool {
   }
 }
 
-spec fn quarter_total(words: [Int], cell_count: Int, width: Int, column: Int, quarter: Int) -> Int {
+pub spec fn quarter_total(
+  words: [Int],
+  cell_count: Int,
+  width: Int,
+  column: Int,
+  quarter: Int,
+) -> Int {
   reduced(
     column_sum(words, width, column, cell_count * quarter / 4, cell_count * (quarter + 1) / 4)
   )
 }
 
-spec fn column_sum(words: [Int], width: Int, column: Int, from: Int, to: Int) -> Int {
+// The same total as `add_up`'s, before it's reduced.
+pub spec fn column_sum(words: [Int], width: Int, column: Int, from: Int, to: Int) -> Int {
   range_list(from, to).sum(cell => words.get(cell * width + column) else 0)
 }

@@ -74,8 +74,8 @@ fn Table.folded(self, cell_count: CellCount) -> Table {
   claim result.cell_count == cell_count and result.is_shrunk_from(self)
 
   (factor, width) = (@cell_count / cell_count, @format.words_per_cell())
-  words = quarters.fold(@words, cell_count, factor, width)
-  proof quarters.folding_keeps_the_balance(words, @words, cell_count, factor, width)
+  words = folding.fold(@words, cell_count, factor, width)
+  proof folding.folding_keeps_the_balance(words, @words, cell_count, factor, width)
   Table { format: @format, cell_count, words }
 }
 
@@ -102,7 +102,7 @@ pub spec fn is_step_of(from: Int, to: Int, kept: Int) -> Bool {
 pub spec fn Table.is_shrunk_from(self, kept: Table) -> Bool {
   @format == kept.format
     and is_size_of(@cell_count, kept.cell_count)
-    and quarters.is_fold(
+    and folding.is_fold(
       @words,
       kept.words,
       @cell_count,

@@ -1,6 +1,6 @@
 // The lemmas about the groups of cells that folding.stet adds up.
 
-part of quarters
+part of folding
 
 pub proof fn folding_keeps_the_balance(
   totals: [Int],
@@ -111,7 +111,7 @@ pub proof fn combining_keeps_a_fold(
     total == group_total(words, factor, width, at / width, at % width)
   } by {
     (column, from, to) = (at % width, at / width * factor, (at / width + 1) * factor)
-    sums_combine(words, a, b, copies, width, column, from, to)
+    quarters.sums_combine(words, a, b, copies, width, column, from, to)
     terms_can_be_reduced(
       column_sum(a, width, column, from, to),
       column_sum(b, width, column, from, to),
@@ -164,7 +164,7 @@ pub proof fn one_entry_folds(
       prove cell / factor == group
     }
 
-    sum_of_one_cell(words, width, column, from, to, only, total)
+    quarters.sum_of_one_cell(words, width, column, from, to, only, total)
   }
 }
 

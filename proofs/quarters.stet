@@ -38,7 +38,7 @@ pub proof fn combining_keeps_the_balance(
   }
 }
 
-proof fn sums_combine(
+pub proof fn sums_combine(
   combined: [Int],
   a: [Int],
   b: [Int],
@@ -98,7 +98,7 @@ pub proof fn one_entry_is_balanced(words: [Int], entry: [Int], hash: u64, cell_c
   }
 }
 
-proof fn sum_of_one_cell(
+pub proof fn sum_of_one_cell(
   words: [Int],
   width: Int,
   column: Int,

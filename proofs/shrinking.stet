@@ -35,10 +35,10 @@ pub proof fn changes_keep_a_copy(
     range_list(0, small.words.size).map(at => share(format, small.cell_count, key, value, at))
   kept_shares =
     range_list(0, kept.words.size).map(at => share(format, kept.cell_count, key, value, at))
-  quarters.one_entry_folds(
+  folding.one_entry_folds(
     small_shares, kept_shares, entry, hash, small.cell_count, kept.cell_count, factor,
   )
-  quarters.combining_keeps_a_fold(
+  folding.combining_keeps_a_fold(
     small.words, kept.words, small_before.words, kept_before.words, small_shares, kept_shares,
     copies, small.cell_count, factor, entry.size,
   )
@@ -65,7 +65,7 @@ pub proof fn subtracting_keeps_a_copy(
   require every at, word in whole.words { word == reduced(ours.words[at] - theirs.words[at]) }
   claim small.is_shrunk_from(whole)
 
-  quarters.combining_keeps_a_fold(
+  folding.combining_keeps_a_fold(
     small.words,
     whole.words,
     our_copy.words,
@@ -86,7 +86,7 @@ pub proof fn copy_of_a_copy(smaller: Table, larger: Table, kept: Table) {
   claim smaller.is_shrunk_from(larger)
 
   (first, second) = (larger.cell_count / smaller.cell_count, kept.cell_count / larger.cell_count)
-  quarters.folding_twice(
+  folding.folding_twice(
     smaller.words,
     larger.words,
     kept.words,
@@ -103,7 +103,7 @@ pub proof fn both_parts_decide_a_table(a: Table, b: Table, smaller: Table, exten
   require extension.is_extra_of(a), extension.is_extra_of(b)
   claim a == b
 
-  quarters.both_parts_decide_the_words(
+  folding.both_parts_decide_the_words(
     a.words,
     b.words,
     smaller.words,
