@@ -6,7 +6,7 @@
 . test/support/callers.sh
 status=0
 
-for heading in '# iblt' '## Listing by key'; do
+for heading in '## Finding what differs' '## Listing by key'; do
   for rule in 'must not panic' 'must terminate'; do
     { echo "$rule"; readme_example "$heading"; } |
       release_caller "the example of '$heading' under '$rule'" || status=1

@@ -1,4 +1,4 @@
-// A table inside a caller's own type, as README.md shows.
+// A table inside a caller's own type, held as bytes, as README.md says.
 
 import bytes { Bytes }
 import iblt { Malformed, Table }
