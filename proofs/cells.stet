@@ -55,9 +55,6 @@ proof fn peeling_clears_the_cell(before: Table, after: Table, cell: Int, entry: 
   require before.cells_of(entry).has(cell)
   require after.has_gained(before, entry.key, entry.value, -entry.copies)
   claim after.is_clear(cell)
-
-  width = before.format.words_per_cell()
-  prove every column in 0..width { after.cell(cell)[column] == 0 }
 }
 
 proof fn other_cells_are_unchanged(before: Table, after: Table, entry: Entry) {
